@@ -1,0 +1,3 @@
+# Cracked Ice Lattice
+
+Designs a Chinese ice-ray lattice for a convex window frame.

@@ -1,0 +1,6 @@
+#!/bin/sh
+# Tests the built program, $PROGRAM. It runs in an empty folder.
+set -eu
+
+"$PROGRAM" --help | grep -q usage
+"$PROGRAM" 600x900 | grep -q '4 sides'
