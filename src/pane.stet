@@ -1,0 +1,110 @@
+// One opening in the lattice, and what becomes of it when a bar is laid across it.
+import ./frame { Frame }
+import ./geometry { Degrees, Heading, Point }
+
+// A piece of wood: a side of the frame or a bar, by its position.
+pub type Member = frame(Size) | bar(Size)
+
+// A hand of a member, looking from its start to its end.
+pub type Hand = left | right
+
+// The face of a member that borders a pane.
+pub data Face { member: Member, hand: Hand, heading: Heading }
+
+// A side runs from its start to the start of the next one.
+pub data Side { start: Point, face: Face }
+
+// A convex opening between the faces of its members. Its sides run counterclockwise.
+pub data Pane { sides: List<Side> }
+
+// The centre line of a possible bar.
+pub data Cut { through: Point, heading: Heading }
+
+// Where a bar meets a face. `left` and `right` are the ends of the bar's two edges.
+pub data End { on: Face, left: Point, right: Point }
+
+// A bar starts at its lower end, or at its left end if it's level.
+pub data Bar { heading: Heading, start: End, end: End }
+
+// A bar, and the panes on each hand of it.
+pub data Division { bar: Bar, left: Pane, right: Pane }
+
+// Returns the frame's whole opening, which is on the left hand of each of its sides.
+pub fn Pane.inside(window: Frame) -> Pane {
+  corners = window.corners
+  Pane {
+    sides: List.filled_by(corners.size, i => {
+      heading = geometry.heading_between(corners[i], corners[(i + 1) % corners.size])
+      Side { start: corners[i], face: Face { member: :frame(i), hand: :left, heading } }
+    }),
+  }
+}
+
+pub fn Pane.corners(self) -> List<Point> { @sides.map(side => side.start) }
+
+pub fn Pane.area(self) -> F64 { geometry.signed_area(@corners()) }
+
+// Lays bar number `index` along the cut. Returns none unless each of its ends lands wholly on one
+// side, so also if the bar would miss the pane or cover one of its corners.
+pub fn Pane.divide(self, cut: Cut, bar_width: F64, index: Size) -> Division? {
+  count = @sides.size
+  leftward = geometry.direction(cut.heading).perpendicular()
+  offsets = @sides.map(side => (side.start - cut.through).dot(leftward))
+  half_width = bar_width / 2.0
+  if offsets.any(offset => offset.abs() <= half_width) { return none }
+
+  // Going counterclockwise, the outline crosses the bar's start from left to right.
+  var first: Size? = none, second: Size? = none
+  for i, offset in offsets {
+    next_offset = offsets[(i + 1) % count]
+    if offset > 0.0 and next_offset < 0.0 { first = i }
+    if offset < 0.0 and next_offset > 0.0 { second = i }
+  }
+
+  (start_side, end_side) = (try first, try second)
+  start = @landing(start_side, offsets, half_width)
+  end = @landing(end_side, offsets, half_width)
+  left_face = Face { member: :bar(index), hand: :left, heading: cut.heading }
+  right_face = Face { ..left_face, hand: :right }
+  Division {
+    bar: Bar { heading: cut.heading, start, end },
+    left: @part(end_side, end.left, start_side, Side { start: start.left, face: left_face }),
+    right: @part(start_side, start.right, end_side, Side { start: end.right, face: right_face }),
+  }
+}
+
+// `offsets` has each corner's distance to the left of the bar's centre line.
+fn Pane.landing(self, side: Size, offsets: [F64], half_width: F64) -> End {
+  next = (side + 1) % @sides.size
+  (from, to) = (@sides[side].start, @sides[next].start)
+  drop = offsets[side] - offsets[next]
+  End {
+    on: @sides[side].face,
+    left: from.mix(to, (offsets[side] - half_width) / drop),
+    right: from.mix(to, (offsets[side] + half_width) / drop),
+  }
+}
+
+// Follows the outline from `start`, on side `first`, as far as side `last`, and closes it with the
+// new bar's edge.
+fn Pane.part(self, first: Size, start: Point, last: Size, edge: Side) -> Pane {
+  var sides: List<Side> = [Side { start, face: @sides[first].face }]
+  if first < last {
+    sides.extend(@sides[first + 1..last + 1])
+  } else {
+    sides.extend(@sides[first + 1..])
+    sides.extend(@sides[..last + 1])
+  }
+
+  sides.push(edge)
+  Pane { sides }
+}
+
+// Returns the corners counterclockwise.
+pub fn Bar.corners(self) -> List<Point> { [@start.left, @start.right, @end.right, @end.left] }
+
+// Returns the sharper of the two angles between the bar and the face that this end meets.
+pub fn Bar.joint_angle(self, end: End) -> Degrees {
+  apart = (Degrees(@heading) - end.on.heading).abs()
+  min(apart, 180 - apart)
+}
