@@ -20,13 +20,17 @@ pub data Pane { sides: List<Side> }
 // The centre line of a possible bar.
 pub data Cut { through: Point, heading: Heading }
 
+// A stretch of a member, measured along its heading, so that joints on its two faces compare.
+pub data Span { low: F64, high: F64 }
+
 // Where a bar meets a face. `left` and `right` are the ends of the bar's two edges.
-pub data End { on: Face, left: Point, right: Point }
+pub data End { on: Face, left: Point, right: Point, span: Span }
 
 // A bar starts at its lower end, or at its left end if it's level.
 pub data Bar { heading: Heading, start: End, end: End }
 
-// A bar, and the panes on each hand of it.
+// A bar, and the panes on each hand of it. In each pane the last side is the bar's edge, so the
+// sides before and after that are what's left of the two that the bar ends on.
 pub data Division { bar: Bar, left: Pane, right: Pane }
 
 // Returns the frame's whole opening, which is on the left hand of each of its sides.
@@ -43,6 +47,10 @@ pub fn Pane.inside(window: Frame) -> Pane {
 pub fn Pane.corners(self) -> List<Point> { @sides.map(side => side.start) }
 
 pub fn Pane.area(self) -> F64 { geometry.signed_area(@corners()) }
+
+pub fn Pane.side_length(self, side: Size) -> F64 {
+  (@sides[(side + 1) % @sides.size].start - @sides[side].start).length()
+}
 
 // Lays bar number `index` along the cut. Returns none unless each of its ends lands wholly on one
 // side, so also if the bar would miss the pane or cover one of its corners.
@@ -78,11 +86,12 @@ fn Pane.landing(self, side: Size, offsets: [F64], half_width: F64) -> End {
   next = (side + 1) % @sides.size
   (from, to) = (@sides[side].start, @sides[next].start)
   drop = offsets[side] - offsets[next]
-  End {
-    on: @sides[side].face,
-    left: from.mix(to, (offsets[side] - half_width) / drop),
-    right: from.mix(to, (offsets[side] + half_width) / drop),
-  }
+  left = from.mix(to, (offsets[side] - half_width) / drop)
+  right = from.mix(to, (offsets[side] + half_width) / drop)
+  on = @sides[side].face
+  along = geometry.direction(on.heading)
+  (a, b) = (left.dot(along), right.dot(along))
+  End { on, left, right, span: Span { low: min(a, b), high: max(a, b) } }
 }
 
 // Follows the outline from `start`, on side `first`, as far as side `last`, and closes it with the

@@ -1,0 +1,59 @@
+import ./geometry { Heading, point }
+
+fn empty(shape: Str) -> Lattice {
+  Lattice(frame.parse(shape), Joinery { bar_width: 10.0, sharpest: 40, gap: 20.0 })
+}
+
+fn cut(x: F64, y: F64, heading: Heading) -> Cut { Cut { through: point(x, y), heading } }
+
+// Pane 0 is left of the bar, and pane 1 is right of it.
+fn with_upright() -> Lattice {
+  var lattice = empty("400x400")
+  lattice.add_bar(0, cut(200, 0, 90))
+  lattice
+}
+
+test "a later bar ends on an earlier one" {
+  var lattice = with_upright()
+  lattice.add_bar(1, cut(300, 200, 10))
+  expect (lattice.bars.size, lattice.panes.size) == (2, 3)
+  expect (lattice.bars[1].start.on.member, lattice.bars[1].start.on.hand) == (:bar(0), :right)
+  expect lattice.bars[1].end.on.member == :frame(1)
+}
+
+test "a joint may be as sharp as the limit at either end, and no sharper" {
+  lattice = empty("400x400")
+  _ = lattice.consider(0, cut(100, 100, each(130, 140)))
+  expect lattice.consider(0, cut(100, 100, each(129.99, 140.01))) fails :too_sharp
+}
+
+test "a joint keeps the gap from a corner" {
+  lattice = empty("400x400")
+  _ = lattice.consider(0, cut(each(25.1, 374.9), 0, 90))
+  expect lattice.consider(0, cut(each(24.9, 375.1), 0, 90)) fails :crowded
+  expect lattice.consider(0, cut(3, 0, 90)) fails :misses
+}
+
+test "a joint keeps the gap from one on the other face of the bar" {
+  (first, second) = each((0, 1), (1, 0))
+  var lattice = with_upright()
+  lattice.add_bar(first, cut(0, 200, 0))
+  _ = lattice.consider(second, cut(0, each(169.9, 230.1), 0))
+  expect lattice.consider(second, cut(0, each(170.1, 200, 229.9), 0)) fails :crowded
+}
+
+test "a bar is long enough to keep its own two joints apart" {
+  expect empty("400x19").consider(0, cut(200, 0, 90)) fails :crowded
+}
+
+test "cutting a corner off a pentagon would leave six sides" {
+  lattice = empty("0,0 400,0 400,300 200,400 0,300")
+  expect lattice.consider(0, cut(60, 60, 135)) fails :too_many_sides
+}
+
+test "an octagon is divided into panes with fewer sides" {
+  var lattice = empty("octagon:800")
+  expect lattice.consider(0, cut(0, 280, 0)) fails :too_many_sides
+  lattice.add_bar(0, cut(0, 0, 0))
+  expect lattice.panes.map(each_pane => each_pane.sides.size) == [6, 6]
+}
