@@ -1,7 +1,7 @@
 // A frame with some bars in it. Bars are only added here, so this is where the rules are kept.
 import ./frame { Frame }
 import ./geometry { Degrees, Length }
-import ./pane { Bar, Cut, Division, End, Member, Pane }
+import ./pane { Bar, Cut, Division, End, Face, Member, Pane }
 
 pub const max_sides = 5
 
@@ -20,6 +20,54 @@ pub type Lattice {
   bars_ending_on: Map<Member, List<Size>> = Map(),
 }
   claim @panes.size == @bars.size + 1
+  claim every opening in @panes { opening.sides.size >= 3 }
+  // Each bar ends on the frame or on earlier bars, since those are all that a pane is made of.
+  claim every i, bar in @bars { is_in_place(bar.start.on, i) and is_in_place(bar.end.on, i) }
+  claim every opening in @panes {
+    every side in opening.sides { is_in_place(side.face, @bars.size) }
+  }
+  claim every bar in @bars {
+    can_be_cut(bar, bar.start, @joinery.sharpest) and can_be_cut(bar, bar.end, @joinery.sharpest)
+  }
+  // No two bars crowd each other where they end on one member, whichever faces they're on.
+  claim every later in 0..@bars.size {
+    every earlier in 0..later { keep_apart(@bars[earlier], @bars[later], @joinery.gap) }
+  }
+  claim every i, bar in @bars {
+    is_listed(@bars_ending_on, bar.start, i) and is_listed(@bars_ending_on, bar.end, i)
+  }
+
+spec fn is_in_place(face: Face, bars_laid: Int) -> Bool {
+  match face.member {
+    :frame(_) => true
+    :bar(i) => i < bars_laid
+  }
+}
+
+// The headings are at least `sharpest` from being parallel, in either direction.
+spec fn can_be_cut(bar: Bar, end: End, sharpest: Degrees) -> Bool {
+  turn = (bar.heading.units - end.on.heading.units).floor_mod(18_000)
+  sharpest.units <= turn <= 18_000 - sharpest.units
+}
+
+spec fn keep_apart(a: Bar, b: Bar, gap: F64) -> Bool {
+  leave_gap(a.start, b.start, gap)
+    and leave_gap(a.start, b.end, gap)
+    and leave_gap(a.end, b.start, gap)
+    and leave_gap(a.end, b.end, gap)
+}
+
+spec fn leave_gap(a: End, b: End, gap: F64) -> Bool {
+  if a.on.member == b.on.member {
+    a.span.high + gap <= b.span.low or b.span.high + gap <= a.span.low
+  } else {
+    true
+  }
+}
+
+spec fn is_listed(bars_ending_on: Map<Member, List<Size>>, end: End, bar: Int) -> Bool {
+  bars_ending_on.get(end.on.member) is some(listed) and any i in listed { i == bar }
+}
 
 pub fn Lattice.new(window: Frame, joinery: Joinery) -> Lattice {
   Lattice { window, joinery, panes: [Pane.inside(window)] }
@@ -27,6 +75,26 @@ pub fn Lattice.new(window: Frame, joinery: Joinery) -> Lattice {
 
 // Returns what this cut would make of pane `at`, or fails with the rule that it breaks.
 pub fn Lattice.consider(self, at: Size, cut: Cut) -> Division {
+  claim if succeeds {
+    @panes[at].has_face(result.bar.start.on)
+      and @panes[at].has_face(result.bar.end.on)
+      and @panes[at].has_part(result.left, @bars.size)
+      and @panes[at].has_part(result.right, @bars.size)
+  }
+
+  claim if succeeds and @panes[at].sides.size <= 6 {
+    result.left.sides.size <= 5 and result.right.sides.size <= 5
+  }
+
+  claim if succeeds {
+    can_be_cut(result.bar, result.bar.start, @joinery.sharpest)
+      and can_be_cut(result.bar, result.bar.end, @joinery.sharpest)
+  }
+
+  claim if succeeds {
+    every earlier in @bars { keep_apart(earlier, result.bar, @joinery.gap) }
+  }
+
   whole = @panes[at]
   division = whole.divide(cut, @joinery.bar_width, @bars.size) else fail Rejection.misses
   Division { bar, left, right } = division
@@ -48,6 +116,10 @@ pub fn Lattice.consider(self, at: Size, cut: Cut) -> Division {
 
 // Lays a bar across pane `at`. Its left part stays at `at`, and its right part goes last.
 pub fn Lattice.add_bar(edit self, at: Size, cut: Cut) {
+  claim if succeeds and (old @panes)[at].sides.size <= 6 {
+    @panes[at].sides.size <= 5 and @panes[@panes.size - 1].sides.size <= 5
+  }
+
   Division { bar, left, right } = @consider(at, cut)
   @bars_ending_on.get_or_insert(bar.start.on.member, []).push(@bars.size)
   @bars_ending_on.get_or_insert(bar.end.on.member, []).push(@bars.size)
@@ -69,6 +141,10 @@ fn crowds_a_corner(part: Pane, gap: Length) -> Bool {
 
 // This finds the joints on the member's other face, which aren't corners of the pane.
 fn Lattice.crowds_a_joint(self, end: End) -> Bool {
+  claim result or every bar in @bars {
+    leave_gap(bar.start, end, @joinery.gap) and leave_gap(bar.end, end, @joinery.gap)
+  }
+
   neighbors = @bars_ending_on.get(end.on.member) else return false
   neighbors.any(i => {
     not (are_clear(@bars[i].start, end, @joinery.gap)

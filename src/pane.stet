@@ -52,9 +52,30 @@ pub fn Pane.side_length(self, side: Size) -> F64 {
   (@sides[(side + 1) % @sides.size].start - @sides[side].start).length()
 }
 
+pub spec fn Pane.has_face(self, face: Face) -> Bool {
+  any side in @sides { side.face == face }
+}
+
+// A part is a polygon that's bounded by this pane's members and the new bar.
+pub spec fn Pane.has_part(self, part: Pane, bar: Size) -> Bool {
+  part.sides.size >= 3
+    and every side in part.sides { side.face.member == :bar(bar) or @has_face(side.face) }
+}
+
 // Lays bar number `index` along the cut. Returns none unless each of its ends lands wholly on one
 // side, so also if the bar would miss the pane or cover one of its corners.
 pub fn Pane.divide(self, cut: Cut, bar_width: F64, index: Size) -> Division? {
+  claim if result is some(division) {
+    @has_face(division.bar.start.on)
+      and @has_face(division.bar.end.on)
+      and @has_part(division.left, index)
+      and @has_part(division.right, index)
+  }
+
+  claim if result is some(division) {
+    division.left.sides.size + division.right.sides.size == @sides.size + 4
+  }
+
   count = @sides.size
   leftward = geometry.direction(cut.heading).perpendicular()
   offsets = @sides.map(side => (side.start - cut.through).dot(leftward))
@@ -83,6 +104,8 @@ pub fn Pane.divide(self, cut: Cut, bar_width: F64, index: Size) -> Division? {
 
 // `offsets` has each corner's distance to the left of the bar's centre line.
 fn Pane.landing(self, side: Size, offsets: [F64], half_width: F64) -> End {
+  claim result.on == @sides[side].face
+
   next = (side + 1) % @sides.size
   (from, to) = (@sides[side].start, @sides[next].start)
   drop = offsets[side] - offsets[next]
@@ -97,6 +120,11 @@ fn Pane.landing(self, side: Size, offsets: [F64], half_width: F64) -> End {
 // Follows the outline from `start`, on side `first`, as far as side `last`, and closes it with the
 // new bar's edge.
 fn Pane.part(self, first: Size, start: Point, last: Size, edge: Side) -> Pane {
+  require first != last, first < @sides.size, last < @sides.size
+
+  claim result.sides.size == last - first + 2 + (if first < last { 0 } else { @sides.size })
+  claim every side in result.sides { side.face == edge.face or @has_face(side.face) }
+
   var sides: List<Side> = [Side { start, face: @sides[first].face }]
   if first < last {
     sides.extend(@sides[first + 1..last + 1])
