@@ -42,6 +42,24 @@ pub fn signed_area(corners: [Point]) -> F64 {
   doubled / 2.0
 }
 
+// Returns the centre of gravity of a polygon that has some area.
+pub fn centroid(corners: [Point]) -> Point {
+  var moment = point(0, 0), weight = 0.0
+  for i in 2..corners.size {
+    (a, b) = (corners[i - 1] - corners[0], corners[i] - corners[0])
+    moment += (a + b) * a.cross(b)
+    weight += a.cross(b)
+  }
+
+  corners[0] + moment / (3.0 * weight)
+}
+
+// Returns the sharper of the two angles between two lines.
+pub fn angle_between(a: Heading, b: Heading) -> Degrees {
+  apart = (Degrees(a) - b).abs()
+  min(apart, 180 - apart)
+}
+
 test "a line has one heading, whichever way it's drawn" {
   expect heading_between(point(0, 0), point(5, 5)) == 45
   expect heading_between(point(5, 5), point(0, 0)) == 45
@@ -51,3 +69,4 @@ test "a line has one heading, whichever way it's drawn" {
 
 expect signed_area([point(0, 0), point(4, 0), point(0, 3)]) == 6.0
 expect signed_area([point(0, 0), point(0, 3), point(4, 0)]) == -6.0
+expect centroid([point(1, 1), point(7, 1), point(7, 3), point(1, 3)]) == point(4, 2)

@@ -52,6 +52,12 @@ pub fn Pane.side_length(self, side: Size) -> F64 {
   (@sides[(side + 1) % @sides.size].start - @sides[side].start).length()
 }
 
+pub fn Pane.perimeter(self) -> F64 {
+  var total = 0.0
+  for side in 0..@sides.size { total += @side_length(side) }
+  total
+}
+
 pub spec fn Pane.has_face(self, face: Face) -> Bool {
   any side in @sides { side.face == face }
 }
@@ -142,6 +148,5 @@ pub fn Bar.corners(self) -> List<Point> { [@start.left, @start.right, @end.right
 
 // Returns the sharper of the two angles between the bar and the face that this end meets.
 pub fn Bar.joint_angle(self, end: End) -> Degrees {
-  apart = (Degrees(@heading) - end.on.heading).abs()
-  min(apart, 180 - apart)
+  geometry.angle_between(@heading, end.on.heading)
 }

@@ -1,0 +1,107 @@
+// Chooses the cuts. This only decides which lattice is made, and `lattice` refuses any bad cut.
+import math { pi }
+import random { Rng }
+import ./frame { Frame }
+import ./geometry { Degrees, Length }
+import ./lattice { Joinery, Lattice }
+import ./pane { Cut, Division, Pane }
+
+// Comparing more candidates gives a more even lattice, and a duller one.
+const candidates_compared = 24
+const proposals_per_pane = 2_000
+
+// No cut that could be declined leaves one part with more than three times the other's area.
+const worst_imbalance = 0.5
+
+// A bar that's within this many degrees of square to a side, or parallel to it, looks planned.
+const regular_within = 20.0
+
+pub fn is_too_large(opening: Pane, pane_size: Length) -> Bool {
+  opening.area() > pane_size * pane_size
+}
+
+fn has_too_many_sides(opening: Pane) -> Bool { opening.sides.size > lattice.max_sides }
+
+// Divides panes until each is small enough or has no cut left. It goes a generation at a time, so
+// that the long bars come early in the list.
+pub fn crack(window: Frame, joinery: Joinery, pane_size: Length, edit rng: Rng) -> Lattice {
+  var work = Lattice(window, joinery), waiting = Deque<Size>()
+  waiting.push_back(0)
+  while waiting.pop_front() is some(at) {
+    if not (is_too_large(work.panes[at], pane_size) or has_too_many_sides(work.panes[at])) {
+      continue
+    }
+
+    cut = best_cut(work, at, edit rng) else continue
+    work.add_bar(at, cut) catch _ { panic("this cut was just accepted") }
+    waiting.push_back(at)
+    waiting.push_back(work.panes.size - 1)
+  }
+
+  work
+}
+
+fn best_cut(work: Lattice, at: Size, edit rng: Rng) -> Cut? {
+  whole = work.panes[at]
+  var best: Cut? = none, lowest_cost = F64.infinity(), compared = 0
+  for tried in 0..proposals_per_pane {
+    // Proposals start near the pane's centre, where cuts balance, and stray as those are rejected.
+    stray = 0.15 + 0.85 * F64(tried) / F64(proposals_per_pane)
+    cut = propose(whole, work.joinery.sharpest, stray, edit rng)
+    division = work.consider(at, cut) catch _ { continue }
+    if imbalance(division) > worst_imbalance and not has_too_many_sides(whole) { continue }
+
+    price = cost(whole, division)
+    if price < lowest_cost {
+      best = cut
+      lowest_cost = price
+    }
+
+    compared += 1
+    if compared == candidates_compared { break }
+  }
+
+  best
+}
+
+// The cut is a whole number of degrees from one of the sides. So if the frame's corners are whole
+// degrees, all the joints are too.
+fn propose(whole: Pane, sharpest: Degrees, stray: F64, edit rng: Rng) -> Cut {
+  side = whole.sides[rng.below(whole.sides.size)]
+  least = sharpest.to_int(:ceiling)
+  heading = geometry.heading(Degrees(rng.between(least, 180 - least)) + side.face.heading)
+  toward = whole.sides[rng.below(whole.sides.size)].start
+  Cut { through: geometry.centroid(whole.corners()).mix(toward, stray * rng.float()), heading }
+}
+
+// Balance is both equal areas and stout shapes, since two slivers may be equal too.
+fn cost(whole: Pane, division: Division) -> F64 {
+  imbalance(division)
+    + 1.5 * max(thinness(division.left), thinness(division.right))
+    + 0.25 * regularity(whole, division)
+}
+
+// This is 0 for equal areas, and nears 1 as one part takes everything.
+fn imbalance(division: Division) -> F64 {
+  (left, right) = (division.left.area(), division.right.area())
+  (left - right).abs() / (left + right)
+}
+
+// Compares a pane's perimeter with a regular polygon's of the same area and number of sides, where
+// it gives 0. Comparing with a circle would drive out the triangles.
+fn thinness(part: Pane) -> F64 {
+  sides = F64(part.sides.size)
+  part.perimeter() / (4.0 * sides * (pi / sides).tan() * part.area()).sqrt() - 1.0
+}
+
+// Stout shapes alone would settle into brickwork. This is 1 for a bar that's square or parallel to
+// a side, and 0 for one that's well away from both.
+fn regularity(whole: Pane, division: Division) -> F64 {
+  var nearest = regular_within
+  for side in whole.sides {
+    angle = F64(geometry.angle_between(division.bar.heading, side.face.heading))
+    nearest = min(nearest, min(angle, 90.0 - angle))
+  }
+
+  1.0 - nearest / regular_within
+}

@@ -1,0 +1,143 @@
+// These tests measure finished lattices from their coordinates alone. They use none of the
+// headings, spans or lists of joints that the rules are proved about.
+import ./geometry { Point }
+import ./lattice { JointAngle }
+import ./pane { End, Member }
+
+const tolerance = 1e-6
+
+table Shape | text: Str {
+  rectangle | "600x900"
+  strip     | "2000x120"
+  triangle  | "triangle:800"
+  pentagon  | "pentagon:700"
+  hexagon   | "hexagon:800"
+  octagon   | "octagon:800"
+  crooked   | "-40,13 55,700 333,801.5 610,640 650,200 500,-31 200,-70"
+  distant   | "999000,-999000 999700,-999100 999650,-998400 999050,-998500"
+}
+
+type BarWidth = Int where 1 <= it <= 30
+type Gap = Int where 1 <= it <= 60
+type PaneSize = Int where 70 <= it <= 1000
+
+const usual = Joinery { bar_width: 10.0, sharpest: 35, gap: 20.0 }
+
+fn cracked(shape: Str, joinery: Joinery, pane_size: Length, seed: u64) -> Lattice {
+  var rng = random.new(seed)
+  crack(frame.parse(shape), joinery, pane_size, edit rng)
+}
+
+data Edge { from: Point, to: Point }
+
+fn Edge.length(self) -> F64 { (@to - @from).length() }
+fn Edge.along(self, p: Point) -> F64 { (p - @from).dot(@to - @from) / @length() }
+fn Edge.leftward(self, p: Point) -> F64 { (@to - @from).cross(p - @from) / @length() }
+
+fn edges(corners: [Point]) -> List<Edge> {
+  List.filled_by(corners.size, i => Edge { from: corners[i], to: corners[(i + 1) % corners.size] })
+}
+
+fn is_within(inner: [Point], outer: [Point]) -> Bool {
+  edges(outer).all(edge => inner.all(p => edge.leftward(p) > -tolerance))
+}
+
+fn has_dividing_edge(a: [Point], b: [Point]) -> Bool {
+  edges(a).any(edge => b.all(p => edge.leftward(p) < tolerance))
+}
+
+fn expect_pieces_fill_the_frame(work: Lattice) {
+  pieces = work.panes.map(opening => opening.corners()) + work.bars.map(bar => bar.corners())
+  for i, piece in pieces {
+    expect is_within(piece, piece) and is_within(piece, work.window.corners)
+    expect pieces[..i].all(
+      other => has_dividing_edge(piece, other) or has_dividing_edge(other, piece)
+    )
+  }
+
+  covered = pieces.sum(piece => geometry.signed_area(piece))
+  expect covered.is_near(geometry.signed_area(work.window.corners), 0.001)
+}
+
+// Returns the member's long edges.
+fn faces(work: Lattice, member: Member) -> List<Edge> {
+  match member {
+    :frame(i) => [edges(work.window.corners)[i]]
+    :bar(i) => {
+      outline = edges(work.bars[i].corners())
+      [outline[1], outline[3]]
+    }
+  }
+}
+
+fn expect_sound_joint(work: Lattice, index: Size, end: End) {
+  gap = work.joinery.gap - tolerance
+  if end.on.member is :bar(support) { expect support < index }
+  face = faces(work, end.on.member).first_where(edge => {
+    edge.leftward(end.left).abs() < tolerance and edge.leftward(end.right).abs() < tolerance
+  }) else panic("the end isn't flush with its support")
+
+  // A heading is within half a hundredth of a degree of its frame side.
+  edge = faces(work, :bar(index))[0]
+  sine = (face.leftward(edge.to) - face.leftward(edge.from)).abs() / edge.length()
+  expect sine >= (F64(work.joinery.sharpest) - 0.005).to_radians().sin() - 1e-9
+
+  marks = [face.along(end.left), face.along(end.right)]
+  expect marks.all(mark => gap <= mark <= face.length() - gap)
+  for earlier in work.bars[..index] {
+    for other in [earlier.start, earlier.end] {
+      if other.on.member != end.on.member { continue }
+      (a, b) = (face.along(other.left), face.along(other.right))
+      expect marks.all(mark => mark <= min(a, b) - gap)
+        or marks.all(mark => mark >= max(a, b) + gap)
+    }
+  }
+}
+
+fn expect_buildable(work: Lattice) {
+  expect_pieces_fill_the_frame(work)
+  for index, bar in work.bars {
+    expect_sound_joint(work, index, bar.start)
+    expect_sound_joint(work, index, bar.end)
+    sides = faces(work, :bar(index))
+    expect sides[0].leftward(sides[1].from).is_near(work.joinery.bar_width, tolerance)
+    expect sides.all(side => side.length() >= work.joinery.gap - tolerance)
+  }
+}
+
+test "any lattice can be built" (
+  shape: Shape,
+  bar_width: BarWidth,
+  sharpest: JointAngle,
+  gap: Gap,
+  pane_size: PaneSize,
+  seed: u64,
+) {
+  set_time_limit(120s)
+  joinery = Joinery { bar_width: F64(bar_width), sharpest, gap: F64(gap) }
+  expect_buildable(cracked(shape.text, joinery, F64(pane_size), seed))
+}
+
+test "ordinary windows are divided all the way, into panes of like size" {
+  work = cracked(each(Shape.all).text, usual, 130.0, u64(each(1..4)))
+  expect_buildable(work)
+  expect work.panes.all(opening => 3 <= opening.sides.size <= 5)
+  expect work.panes.all(opening => 130.0 * 130.0 / 5.0 < opening.area() <= 130.0 * 130.0)
+}
+
+test "it looks like ice: there are triangles and pentagons, and few square joints" {
+  work = cracked("600x900", usual, 100.0, u64(each(1..6)))
+  sides = each(3, 4, 5)
+  expect work.panes.count(opening => opening.sides.size == sides) >= 5
+  expect work.bars.count(bar => bar.joint_angle(bar.start) > 85) < work.bars.size / 5
+}
+
+test "a saw that only cuts square still divides a rectangle" {
+  work = cracked("600x900", Joinery { ..usual, sharpest: 90 }, 150.0, 1)
+  expect_buildable(work)
+  expect not work.panes.any(opening => is_too_large(opening, 150.0))
+}
+
+test "a frame that's already small enough gets no bars" {
+  expect cracked("100x100", usual, 100.0, 1).bars.is_empty()
+}
