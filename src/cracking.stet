@@ -16,15 +16,52 @@ const worst_imbalance = 0.5
 // A bar that's within this many degrees of square to a side, or parallel to it, looks planned.
 const regular_within = 20.0
 
-pub fn is_too_large(opening: Pane, pane_size: Length) -> Bool {
-  opening.area() > pane_size * pane_size
+const max_attempts = 40
+
+// A large lattice with a stuck pane would have others next time, so it isn't worth starting again.
+const bars_worth_retrying = 2_000
+
+// No attempt brought every pane down to five sides.
+pub data TooManySides {}
+
+// Early cuts can leave a pane with no cut at all, so this starts again if one is stuck. It returns
+// the attempt with the fewest panes that are too large.
+pub fn design(window: Frame, joinery: Joinery, pane_size: Length, seed: u64) -> Lattice {
+  claim if succeeds {
+    every opening in result.panes { 3 <= opening.sides.size <= 5 }
+  }
+
+  claim if succeeds { identical(result.joinery, joinery) }
+
+  var rng = random.new(seed), best: Lattice? = none, fewest = Int.max_value(), bars_tried = 0
+  for _ in 0..max_attempts {
+    attempt = crack(window, joinery, pane_size, edit rng)
+    if attempt.panes.any(opening => has_too_many_sides(opening)) { continue }
+
+    bars_tried += attempt.bars.size
+    too_large = count_too_large(attempt, pane_size)
+    if too_large < fewest {
+      best = attempt
+      fewest = too_large
+    }
+
+    if fewest == 0 or bars_tried > bars_worth_retrying { break }
+  }
+
+  best else fail TooManySides {}
 }
+
+pub fn count_too_large(work: Lattice, pane_size: Length) -> Int {
+  work.panes.count(opening => is_too_large(opening, pane_size))
+}
+
+fn is_too_large(opening: Pane, pane_size: Length) -> Bool { opening.area() > pane_size * pane_size }
 
 fn has_too_many_sides(opening: Pane) -> Bool { opening.sides.size > lattice.max_sides }
 
 // Divides panes until each is small enough or has no cut left. It goes a generation at a time, so
 // that the long bars come early in the list.
-pub fn crack(window: Frame, joinery: Joinery, pane_size: Length, edit rng: Rng) -> Lattice {
+fn crack(window: Frame, joinery: Joinery, pane_size: Length, edit rng: Rng) -> Lattice {
   var work = Lattice(window, joinery), waiting = Deque<Size>()
   waiting.push_back(0)
   while waiting.pop_front() is some(at) {

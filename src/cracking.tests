@@ -141,3 +141,36 @@ test "a saw that only cuts square still divides a rectangle" {
 test "a frame that's already small enough gets no bars" {
   expect cracked("100x100", usual, 100.0, 1).bars.is_empty()
 }
+
+// Returns a frame that's close to a circle 900 mm across.
+fn round_frame(sides: Size) -> Frame {
+  Frame(List.filled_by(sides, i => {
+    angle = 2.0 * pi * F64(i) / F64(sides)
+    geometry.point(angle.cos(), angle.sin()) * 450.0
+  }))
+}
+
+test "a frame with many sides ends with three to five in each pane, however large they may be" {
+  work = design(round_frame(each(6, 7, 12, 24, 32)), usual, each(130.0, 5000.0), u64(each(1..4)))
+  expect_buildable(work)
+  expect work.panes.all(opening => 3 <= opening.sides.size <= 5)
+}
+
+test "a frame whose sides are too short to take a joint is refused" {
+  expect design(round_frame(100), usual, 130.0, 1) fails TooManySides {}
+}
+
+test "starting again frees a pane that was stuck" {
+  joinery = Joinery { ..usual, sharpest: 45 }
+  seeds = List.filled_by(10, seed => u64(seed))
+  expect seeds.any(seed => count_too_large(cracked("400x500", joinery, 85.0, seed), 85.0) > 0)
+  for seed in seeds {
+    expect count_too_large(design(frame.parse("400x500"), joinery, 85.0, seed), 85.0) == 0
+  }
+}
+
+test "a pane with no cut stays whole, and is counted" {
+  // Any bar across a corner of 60 degrees has an end of 60 degrees or less.
+  work = design(frame.parse("triangle:800"), Joinery { ..usual, sharpest: 61 }, 130.0, 1)
+  expect (work.bars.size, count_too_large(work, 130.0)) == (0, 1)
+}
