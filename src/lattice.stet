@@ -8,7 +8,7 @@ pub const max_sides = 5
 pub type JointAngle = Degrees where 0 < it <= 90, "has to be more than 0 and at most 90 degrees"
 
 // What the woodworker can build. `gap` is the least clear wood between one joint and the next.
-pub data Joinery { bar_width: Length, sharpest: JointAngle, gap: Length }
+pub data Joinery { bar_width: Length, sharpest: JointAngle, gap: F64 }
 
 pub type Rejection = misses | too_many_sides | too_sharp | crowded
 
@@ -134,7 +134,7 @@ fn has_few_sides(part: Pane, whole: Pane) -> Bool {
 }
 
 // Every corner of a pane is a joint, so none of the three sides that a cut makes may be short.
-fn crowds_a_corner(part: Pane, gap: Length) -> Bool {
+fn crowds_a_corner(part: Pane, gap: F64) -> Bool {
   last = part.sides.size - 1
   [last - 1, last, 0].any(side => part.side_length(side) < gap)
 }
@@ -152,6 +152,6 @@ fn Lattice.crowds_a_joint(self, end: End) -> Bool {
   })
 }
 
-fn are_clear(a: End, b: End, gap: Length) -> Bool {
+fn are_clear(a: End, b: End, gap: F64) -> Bool {
   a.on.member != b.on.member or a.span.high + gap <= b.span.low or b.span.high + gap <= a.span.low
 }

@@ -1,15 +1,37 @@
-// The command: reads the options, and prints the result.
+// The command: reads the options, saves the drawing and prints the list of bars.
 import cli
 import io
 import system
+import ./cracking
+import ./cut_list
+import ./drawing
 import ./frame
+import ./geometry { Length }
+import ./lattice { Joinery, JointAngle }
 
 // Designs an ice-ray lattice for a convex window frame. Lengths are in millimetres.
 data Options {
   frame: Text,  // the opening: 600x900, hexagon:800 (its height), or corners "0,0 600,0 300,500"
+  out: cli.File,  // where to save the drawing, as SVG
+  bar_width: Length = 10.0,  // the width of a bar's front
+  pane_size: Length = 130.0,  // divide any pane that has more area than a square this wide
+  sharpest: JointAngle = 35,  // the sharpest joint that you can cut
+  gap: Length?,  // the least clear wood between joints (default: two bar widths)
+  seed: u64 = 1,  // each seed gives a different design
+  no_labels: Bool,  // leave the numbers and dots out of the drawing
 }
 
-Options is cli.Cli { frame as "FRAME" }
+Options is cli.Cli {
+  frame as "FRAME",
+  out as "-o --out FILE",
+  bar_width as "-w --bar-width MM",
+  pane_size as "-p --pane-size MM",
+  sharpest as "-a --sharpest DEGREES",
+  gap as "--gap MM",
+  seed as "-s --seed N"
+}
+
+const advice = "Try narrower bars, a smaller --gap or a lower --sharpest."
 
 fn report(exit_code: u8, message: Str) -> u8 {
   io.report(exit_code, "ice-lattice: {system.unquoted_line(message)}")
@@ -18,6 +40,28 @@ fn report(exit_code: u8, message: Str) -> u8 {
 fn main() -> u8 {
   options = cli.read<Options>("ice-lattice") catch e { return cli.report(e) }
   window = frame.parse(options.frame) catch e { return report(2, e.message) }
-  Console.print("The frame has {window.corners.size} sides.")
-  0
+  joinery = Joinery {
+    bar_width: options.bar_width,
+    sharpest: options.sharpest,
+    gap: options.gap else (2.0 * options.bar_width),
+  }
+
+  work = cracking.design(window, joinery, options.pane_size, options.seed) catch _ {
+    return report(
+      1,
+      "found no way to divide this frame into panes of three to five sides. {advice}",
+    )
+  }
+
+  svg = drawing.draw(work, has_labels: not options.no_labels)
+  io.save_or_print(options.out.path(), add => add(svg.text())) catch e {
+    return report(3, "the drawing wasn't saved: {e}")
+  }
+
+  io.write_stdout(cut_list.write(work)) catch e { return report(3, "the list is incomplete: {e}") }
+
+  too_large = cracking.count_too_large(work, options.pane_size)
+  if too_large == 0 { return 0 }
+  stuck = too_large.with_noun("pane is", "panes are")
+  report(0, "warning: {stuck} larger than asked, since no cut was found to fit. {advice}")
 }

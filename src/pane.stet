@@ -143,6 +143,8 @@ fn Pane.part(self, first: Size, start: Point, last: Size, edge: Side) -> Pane {
   Pane { sides }
 }
 
+pub fn End.middle(self) -> Point { @left.mix(@right, 0.5) }
+
 // Returns the corners counterclockwise.
 pub fn Bar.corners(self) -> List<Point> { [@start.left, @start.right, @end.right, @end.left] }
 

@@ -2,5 +2,11 @@
 # Tests the built program, $PROGRAM. It runs in an empty folder.
 set -eu
 
-"$PROGRAM" --help | grep -q usage
-"$PROGRAM" 600x900 | grep -q '4 sides'
+"$PROGRAM" --help > help
+grep -q usage help
+
+# The same options give the same design.
+"$PROGRAM" 600x900 -o a.svg > a.txt
+"$PROGRAM" 600x900 -o b.svg > b.txt
+cmp a.svg b.svg
+cmp a.txt b.txt

@@ -1,0 +1,87 @@
+import ./cracking
+import ./frame
+import ./geometry { point }
+import ./lattice { Joinery }
+import ./pane { Cut }
+
+const joinery = Joinery { bar_width: 10.0, sharpest: 30, gap: 20.0 }
+
+test "a list that was worked out by hand" {
+  var work = Lattice(frame.parse("400x300"), joinery)
+  work.add_bar(0, Cut { through: point(150, 0), heading: 90 })
+  work.add_bar(1, Cut { through: point(155, 100), heading: 45 })
+
+  // The second bar's centre line is 200 * sqrt(2) long, and each tip adds 5.
+  expect write(work).lines()[..6].join("\n") == """
+    2 bars and 3 panes, from 592.8 mm of wood 10 mm wide
+
+    Bar  Length  Starts on     At  Angle  Tip    Ends on     At  Angle  Tip
+      1   300.0  F1         150.0     90  -      F3       250.0     90  -
+      2   292.8  1 right    100.0     45  right  F3        45.0     45  right
+
+    """
+}
+
+// One end of a bar, as read from the list. The bar is on the left of `along`, which runs along the
+// face that it meets. `lead` is how far the bar's left edge reaches past its centre line.
+data Joint { mark: Point, along: Point, lead: F64 }
+
+fn number(word: Text?) -> F64 { word?.to_float() else panic("a number was expected") }
+
+fn read_joint(edit words: Deque<Text>, work: Lattice, laid: Size) -> Joint {
+  support = words.pop_front() else panic("a support was expected")
+  var from = point(0, 0), to = point(0, 0), sense = 1.0
+  if support.strip_prefix("F")?.to_int() is some(side) {
+    from = work.window.corners[side - 1]
+    to = work.window.corners[side % work.window.corners.size]
+  } else {
+    bar = work.bars[..laid][(support.to_int() else panic("a bar was expected")) - 1]
+    is_left = words.pop_front() == "left"
+    from = if is_left { bar.start.left } else { bar.start.right }
+    to = if is_left { bar.end.left } else { bar.end.right }
+    sense = if is_left { 1.0 } else { -1.0 }
+  }
+
+  forward = (to - from).normalize_or_zero()
+  mark = from + forward * number(words.pop_front())
+  reach = joinery.bar_width / 2.0 / number(words.pop_front()).to_radians().tan()
+  Joint {
+    mark,
+    along: forward * sense,
+    lead: if words.pop_front() == "left" { reach } else { -reach },
+  }
+}
+
+test "a bar that's cut and placed as the list says lies where the design has it" (seed: u64) {
+  shape = each("600x900", "hexagon:700", "-40,13 55,700 333,801.5 610,640 500,-31")
+  work = cracking.design(frame.parse(shape), joinery, 150.0, seed)
+  lines = write(work).lines()
+  expect lines[3 + work.bars.size] == ""
+  for i, bar in work.bars {
+    var words = Deque<Text>()
+    for word in lines[3 + i].words() { words.push_back(word) }
+    expect words.pop_front() == "{i + 1}"
+    overall = number(words.pop_front())
+    start = read_joint(edit words, work, i)
+    end = read_joint(edit words, work, i)
+
+    // Cut the piece lying along the x axis, and then turn it until its start is flush.
+    half = joinery.bar_width / 2.0
+    middle = overall - start.lead.abs() - end.lead.abs()
+    piece = [
+      point(-start.lead, half),
+      point(start.lead, -half),
+      point(middle - end.lead, -half),
+      point(middle + end.lead, half),
+    ]
+    cut_face = (piece[1] - piece[0]).normalize_or_zero()
+    turn = point(cut_face.dot(start.along), cut_face.cross(start.along))
+
+    // The list rounds each length by up to 0.05 mm, and each angle by up to 0.005 degrees.
+    for corner, expected in bar.corners() {
+      expect (start.mark + piece[corner].rotate(turn) - expected).length() < 0.2
+    }
+
+    expect (start.mark + point(middle, 0).rotate(turn) - end.mark).length() < 0.25
+  }
+}

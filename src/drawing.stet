@@ -1,0 +1,105 @@
+// The design as an SVG picture at full size, so that a print of it can be built on.
+import markup
+import ./cut_list
+import ./geometry { Point, point }
+import ./lattice { Lattice }
+import ./pane { Bar, Member }
+
+const paper = "#f7f2e7"
+const frame_wood = "#4a2615"
+const bar_wood = "#7d4526"
+const seam = "#2a1309"
+const label_ink = "#ffedc9"
+
+const ice: List<Text> = [
+  "#e9f4f6", "#d9ecf1", "#f4fafa", "#cde4ec", "#e0eff0", "#d3e6f1", "#eef5fa",
+]
+
+// These are in bar widths. The user only gives the frame's opening, so its width is for show.
+const frame_width = 2.5
+const margin = 6.0
+
+// The picture's top left corner, in the frame's coordinates. In SVG, y runs down.
+data Sheet { origin: Point, bar_width: F64 }
+
+fn Sheet.place(self, p: Point) -> Text { "{number(p.x - @origin.x)},{number(@origin.y - p.y)}" }
+
+fn Sheet.outline(self, corners: [Point]) -> Text { corners.map(p => @place(p)).join(" ") }
+
+fn number(x: F64) -> Text { x.to_fixed(3).without_trailing_zeros() }
+
+pub fn draw(work: Lattice, has_labels: Bool) -> Html {
+  unit = work.joinery.bar_width
+  var low = work.window.corners[0], high = low
+  for corner in work.window.corners {
+    low = low.min(corner)
+    high = high.max(corner)
+  }
+
+  border = margin * unit
+  sheet = Sheet { origin: point(low.x - border, high.y + border), bar_width: unit }
+  (width, height) = (number(high.x - low.x + 2.0 * border), number(high.y - low.y + 2.0 * border))
+
+  var panes = List<Html>(), bars = List<Html>()
+  for i, opening in work.panes {
+    panes.push(
+      "<polygon points='{sheet.outline(opening.corners())}' fill='{ice[i % ice.size]}'/>\n"
+    )
+  }
+
+  for bar in work.bars {
+    bars.push("<polygon points='{sheet.outline(bar.corners())}'/>\n")
+  }
+
+  labels: Html = if has_labels { draw_labels(work, sheet) } else { "" }
+
+  // The frame is a stroke around the opening, whose inner half the panes and bars cover.
+  """
+    <svg xmlns="http://www.w3.org/2000/svg" width="{width}mm" height="{height}mm" viewBox="0 0 {width} {height}">
+    <title>Ice-ray lattice</title>
+    <rect width="{width}" height="{height}" fill="{paper}"/>
+    <g id="frame" fill="none" stroke="{frame_wood}" stroke-width="{number(2.0 * frame_width * unit)}" stroke-miterlimit="2.1">
+    <polygon points="{sheet.outline(work.window.corners)}"/>
+    </g>
+    <g id="panes">
+    {panes}</g>
+    <g id="bars" fill="{bar_wood}" stroke="{seam}" stroke-width="{number(0.06 * unit)}" stroke-linejoin="round">
+    {bars}</g>
+    {labels}</svg>
+
+    """
+}
+
+fn draw_labels(work: Lattice, sheet: Sheet) -> Html {
+  var labels = List<Html>()
+  corners = work.window.corners
+  for i, from in corners {
+    to = corners[(i + 1) % corners.size]
+    outward =
+      -(to - from).normalize_or_zero().perpendicular() * (frame_width / 2.0 * sheet.bar_width)
+    labels.push(label(sheet, :frame(i), from + outward, to + outward, 1.5 * sheet.bar_width))
+  }
+
+  for i, bar in work.bars {
+    (from, to) = (bar.start.middle(), bar.end.middle())
+    labels.push(label(sheet, :bar(i), from, to, 0.95 * sheet.bar_width))
+  }
+
+  """
+    <g id="labels" fill="{label_ink}" font-family="sans-serif" text-anchor="middle">
+    {labels}</g>
+
+    """
+}
+
+// Writes a member's name halfway along its centre line, and puts a dot near its start.
+fn label(sheet: Sheet, member: Member, from: Point, to: Point, size: F64) -> Html {
+  dot = from.mix(to, min(size / (to - from).length(), 0.2))
+  heading = geometry.heading_between(from, to)
+  upright_turn = if heading > 90 { 180 - heading } else { -heading }
+  """
+    <circle transform="translate({sheet.place(dot)})" r="{number(0.2 * size)}"/>
+    <text transform="translate({sheet.place(from.mix(to, 0.5))}) rotate({upright_turn})" y="{number(0.36 * size)}" font-size="{number(size)}">{cut_list.name(member)}</text>
+
+    """
+}

@@ -1,0 +1,57 @@
+import ./cracking
+import ./frame
+import ./lattice { Joinery }
+import ./pane { Cut }
+
+const joinery = Joinery { bar_width: 10.0, sharpest: 30, gap: 20.0 }
+
+fn between(text: Str, opening: Str, closing: Str) -> Text {
+  rest = text.cut_text(opening).1 else panic("the drawing lacks a part")
+  rest.cut_text(closing).0
+}
+
+fn read_point(word: Str) -> Point {
+  numbers = word.split(',').filter_map(part => part.to_float())
+  point(numbers[0], numbers[1])
+}
+
+fn polygons(svg: Str, group: Str) -> List<List<Point>> {
+  between(svg, "<g id=\"{group}\"", "</g>").lines()[1..].map(line => {
+    between(line.replace("\"", "'"), "points='", "'").words().map(word => read_point(word))
+  })
+}
+
+test "the drawing is the design at full size, the right way up" (seed: u64) {
+  work = cracking.design(frame.parse("-100,50 500,50 400,450 0,350"), joinery, 130.0, seed)
+  svg = draw(work, has_labels: true).text()
+  expect svg.contains(`width="720mm" height="520mm" viewBox="0 0 720 520"`)
+
+  drawn = polygons(svg, "frame") + polygons(svg, "panes") + polygons(svg, "bars")
+  designed = [work.window.corners]
+    + work.panes.map(opening => opening.corners())
+    + work.bars.map(bar => bar.corners())
+  expect drawn.map(shape => shape.size) == designed.map(shape => shape.size)
+  for i, shape in designed {
+    for j, corner in shape {
+      expect (drawn[i][j] - point(corner.x + 160.0, 510.0 - corner.y)).length() < 0.001
+    }
+  }
+}
+
+test "each piece has its name in its middle, and a dot at its start" {
+  var work = Lattice(frame.parse("400x300"), joinery)
+  work.add_bar(0, Cut { through: point(150, 0), heading: 90 })
+  svg = draw(work, has_labels: true).text()
+  expect svg.count("<text") == 5
+  expect svg.contains("""
+    <circle transform="translate(75,372.5)" r="3"/>
+    <text transform="translate(260,372.5) rotate(0.00)" y="5.4" font-size="15">F1</text>
+    """)
+  expect svg.contains("""
+    <circle transform="translate(210,350.5)" r="1.9"/>
+    <text transform="translate(210,210) rotate(-90.00)" y="3.42" font-size="9.5">1</text>
+    """)
+
+  plain = draw(work, has_labels: false).text()
+  expect not plain.contains("<text") and not plain.contains("<circle")
+}
