@@ -116,6 +116,9 @@ pub fn Lattice.consider(self, at: Size, cut: Cut) -> Division {
 
 // Lays a bar across pane `at`. Its left part stays at `at`, and its right part goes last.
 pub fn Lattice.add_bar(edit self, at: Size, cut: Cut) {
+  // A bar that's been fitted is never moved or cut again, and a rejected cut leaves no trace.
+  claim every i, fitted in old @bars { identical(@bars[i], fitted) }
+  claim if fails { identical(self, old self) }
   claim if succeeds and (old @panes)[at].sides.size <= 6 {
     @panes[at].sides.size <= 5 and @panes[@panes.size - 1].sides.size <= 5
   }
