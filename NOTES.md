@@ -18,3 +18,17 @@
 5. No joint crowds another.
 6. Bars that I cut as the list says fit, without gaps or overlaps, and make the lattice in the drawing.
 7. No pane is larger than I asked for, unless I'm told so.
+
+## Other rules
+- Sizes are from 0.1 mm, which is the list's precision, to 1 km, which keeps rounding far below that.
+  The number of bars has no limit.
+- A frame's corners may run either way around. F1 starts at the first, and the sides are numbered
+  counterclockwise. A repeated corner, or three in a line, is refused.
+- The frame's own corners may be sharper, and its sides shorter, than a bar's joints may be.
+- A bar starts at its lower end, or at its left end if it's level.
+- Both edges of a bar are at least the gap long, and so is the wood between a joint and a corner.
+- No cut leaves one pane more than three times the area of the other, except in a pane with more than
+  five sides, which is divided however small it is.
+- If the frame's corners are whole degrees, so is every joint.
+- The same options give the same design.
+- The frame is drawn two and a half bars wide, for show. Only its opening is to scale.

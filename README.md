@@ -1,3 +1,62 @@
 # Cracked Ice Lattice
 
-Designs a Chinese ice-ray lattice for a convex window frame.
+Designs a Chinese ice-ray lattice for a convex window frame. It divides the opening again and again,
+comparing candidate cuts for balance. It saves a full-size SVG drawing, and prints the bars in their
+order of assembly, each with its length, its end angles and its place.
+
+## Running it
+    stet release -o out/ice-lattice
+    out/ice-lattice 300x400 -o window.svg
+
+The list begins like this, and ends with a key to its columns:
+
+    7 bars and 8 panes, from 1431.1 mm of wood 10 mm wide
+
+    Bar  Length  Starts on     At  Angle  Tip    Ends on     At  Angle  Tip
+      1   356.0  F4         300.4     59  right  F2       279.9     59  left
+      2   287.0  1 left      70.9     37  left   F3       135.0     68  right
+
+So bar 2 is 287 mm from tip to tip. It starts on the left face of bar 1, 70.9 mm along, and meets it
+at 37 degrees with its left edge the longer. It ends on the frame's third side.
+
+Lengths are in millimetres. The frame is its clear opening, given as width by height, as a regular
+`triangle`, `square`, `pentagon`, `hexagon` or `octagon` and its height, or as corners with y upward:
+
+    out/ice-lattice octagon:800 -w 8 -p 110 -a 45 --no-labels -o octagon.svg > octagon.txt
+    out/ice-lattice "0,0 500,0 500,400 250,600 0,400" -s 2 -o gable.svg > gable.txt
+
+| Option | Meaning | Default |
+|-|-|-|
+| `-o`, `--out` | where to save the drawing | required |
+| `-w`, `--bar-width` | the width of a bar's front | 10 |
+| `-p`, `--pane-size` | a pane is divided if it has more area than a square this wide | 130 |
+| `-a`, `--sharpest` | the sharpest joint that you can cut, in degrees | 35 |
+| `--gap` | the least clear wood between joints | two bar widths |
+| `-s`, `--seed` | each seed gives a different design | 1 |
+| `--no-labels` | leave the numbers and dots out of the drawing | |
+
+If no cut is found for a pane that's too large, it stays whole, and you get the design with a warning.
+The exit code is 1 if a pane can't be brought down to five sides, 2 for a bad option, and 3 if output
+can't be written. A design of 30,000 bars takes about a second, and one of 700,000 takes half a minute
+and 1.1 GB.
+
+## What's proved, and what's tested
+Proved of every design, as the program records it:
+- Each bar ends on the frame or on earlier bars, and adding a bar never changes an earlier one.
+- There's exactly one more pane than there are bars.
+- Every pane has at least three sides. Dividing one of up to six sides gives two of at most five.
+- No bar's direction is closer than the sharpest angle to that of a piece that it ends on. The
+  directions of the frame's sides are rounded to a hundredth of a degree.
+- Where two bars end on the same piece, on either face, their joints are at least the gap apart.
+
+Checked on every run: no finished pane has more than five sides, and you're warned of any that's too
+large.
+
+Only tested:
+- The geometry. Tests measure generated designs from their coordinates, to see that the records above
+  are true of the wood: ends lie flush, bars and panes fill the frame without overlap, angles and gaps
+  are kept, and joints keep clear of corners.
+- That a bar cut and placed as the list says lies within 0.2 mm of the design, in windows of ordinary
+  size, and that the drawing shows that design.
+- Reading the frame, and that the search finds a balanced design. It's random, so it may miss a cut
+  that exists.
