@@ -29,6 +29,6 @@
 - Both edges of a bar are at least the gap long, and so is the wood between a joint and a corner.
 - No cut leaves one pane more than three times the area of the other, except in a pane with more than
   five sides, which is divided however small it is.
-- If the frame's corners are whole degrees, so is every joint.
+- In a rectangle or a regular frame, every joint is a whole number of degrees.
 - The same options give the same design.
 - The frame is drawn two and a half bars wide, for show. Only its opening is to scale.
