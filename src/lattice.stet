@@ -22,9 +22,11 @@ pub type Lattice {
   claim @panes.size == @bars.size + 1
   claim every opening in @panes { opening.sides.size >= 3 }
   // Each bar ends on the frame or on earlier bars, since those are all that a pane is made of.
-  claim every i, bar in @bars { is_in_place(bar.start.on, i) and is_in_place(bar.end.on, i) }
+  claim every i, bar in @bars {
+    is_in_place(bar.start.on, @window, @bars, i) and is_in_place(bar.end.on, @window, @bars, i)
+  }
   claim every opening in @panes {
-    every side in opening.sides { is_in_place(side.face, @bars.size) }
+    every side in opening.sides { is_in_place(side.face, @window, @bars, @bars.size) }
   }
   claim every bar in @bars {
     can_be_cut(bar, bar.start, @joinery.sharpest) and can_be_cut(bar, bar.end, @joinery.sharpest)
@@ -37,10 +39,12 @@ pub type Lattice {
     is_listed(@bars_ending_on, bar.start, i) and is_listed(@bars_ending_on, bar.end, i)
   }
 
-spec fn is_in_place(face: Face, bars_laid: Int) -> Bool {
+// The face is the inside of one of the frame's sides, or belongs to one of the first `bars_laid`
+// bars. It has that piece's own heading, which the rules on angles and gaps rely on.
+spec fn is_in_place(face: Face, window: Frame, bars: [Bar], bars_laid: Int) -> Bool {
   match face.member {
-    :frame(_) => true
-    :bar(i) => i < bars_laid
+    :frame(i) => face.is_inside_of(window, i)
+    :bar(i) => i < bars_laid and i < bars.size and face.heading == bars[i].heading
   }
 }
 
@@ -78,8 +82,8 @@ pub fn Lattice.consider(self, at: Size, cut: Cut) -> Division {
   claim if succeeds {
     @panes[at].has_face(result.bar.start.on)
       and @panes[at].has_face(result.bar.end.on)
-      and @panes[at].has_part(result.left, @bars.size)
-      and @panes[at].has_part(result.right, @bars.size)
+      and @panes[at].has_part(result.left, result.bar.face(@bars.size, :left))
+      and @panes[at].has_part(result.right, result.bar.face(@bars.size, :right))
   }
 
   claim if succeeds and @panes[at].sides.size <= 6 {

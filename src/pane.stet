@@ -62,10 +62,21 @@ pub spec fn Pane.has_face(self, face: Face) -> Bool {
   any side in @sides { side.face == face }
 }
 
-// A part is a polygon that's bounded by this pane's members and the new bar.
-pub spec fn Pane.has_part(self, part: Pane, bar: Size) -> Bool {
+// A part is a polygon that's bounded by this pane's faces and by one face of the new bar.
+pub spec fn Pane.has_part(self, part: Pane, new_face: Face) -> Bool {
   part.sides.size >= 3
-    and every side in part.sides { side.face.member == :bar(bar) or @has_face(side.face) }
+    and every side in part.sides { side.face == new_face or @has_face(side.face) }
+}
+
+pub spec fn Bar.face(self, index: Size, hand: Hand) -> Face {
+  Face { member: :bar(index), hand, heading: @heading }
+}
+
+pub spec fn Face.is_inside_of(self, window: Frame, side: Size) -> Bool {
+  corners = window.corners
+  side < corners.size
+    and @hand == :left
+    and @heading == geometry.heading_between(corners[side], corners[(side + 1) % corners.size])
 }
 
 // Lays bar number `index` along the cut. Returns none unless each of its ends lands wholly on one
@@ -74,8 +85,8 @@ pub fn Pane.divide(self, cut: Cut, bar_width: F64, index: Size) -> Division? {
   claim if result is some(division) {
     @has_face(division.bar.start.on)
       and @has_face(division.bar.end.on)
-      and @has_part(division.left, index)
-      and @has_part(division.right, index)
+      and @has_part(division.left, division.bar.face(index, :left))
+      and @has_part(division.right, division.bar.face(index, :right))
   }
 
   claim if result is some(division) {
