@@ -35,6 +35,8 @@ pub type Lattice {
   claim every later in 0..@bars.size {
     every earlier in 0..later { keep_apart(@bars[earlier], @bars[later], @joinery.gap) }
   }
+  // The search for crowding relies on each end's span, and on the lists of bars by member.
+  claim every bar in @bars { bar.start.has_true_span() and bar.end.has_true_span() }
   claim every i, bar in @bars {
     is_listed(@bars_ending_on, bar.start, i) and is_listed(@bars_ending_on, bar.end, i)
   }
@@ -63,7 +65,7 @@ spec fn keep_apart(a: Bar, b: Bar, gap: F64) -> Bool {
 
 spec fn leave_gap(a: End, b: End, gap: F64) -> Bool {
   if a.on.member == b.on.member {
-    a.span.high + gap <= b.span.low or b.span.high + gap <= a.span.low
+    a.high_mark() + gap <= b.low_mark() or b.high_mark() + gap <= a.low_mark()
   } else {
     true
   }
@@ -93,6 +95,10 @@ pub fn Lattice.consider(self, at: Size, cut: Cut) -> Division {
   claim if succeeds {
     can_be_cut(result.bar, result.bar.start, @joinery.sharpest)
       and can_be_cut(result.bar, result.bar.end, @joinery.sharpest)
+  }
+
+  claim if succeeds {
+    result.bar.start.has_true_span() and result.bar.end.has_true_span()
   }
 
   claim if succeeds {
@@ -148,7 +154,9 @@ fn crowds_a_corner(part: Pane, gap: F64) -> Bool {
 
 // This finds the joints on the member's other face, which aren't corners of the pane.
 fn Lattice.crowds_a_joint(self, end: End) -> Bool {
-  claim result or every bar in @bars {
+  proved require end.has_true_span()
+
+  claim result == not every bar in @bars {
     leave_gap(bar.start, end, @joinery.gap) and leave_gap(bar.end, end, @joinery.gap)
   }
 

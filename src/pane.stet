@@ -79,6 +79,16 @@ pub spec fn Face.is_inside_of(self, window: Frame, side: Size) -> Bool {
     and @heading == geometry.heading_between(corners[side], corners[(side + 1) % corners.size])
 }
 
+// These say how far along its support an end begins and finishes, from the end's own corners.
+pub spec fn End.low_mark(self) -> F64 { min(@on.mark(@left), @on.mark(@right)) }
+pub spec fn End.high_mark(self) -> F64 { max(@on.mark(@left), @on.mark(@right)) }
+
+spec fn Face.mark(self, p: Point) -> F64 { p.dot(geometry.direction(@heading)) }
+
+pub spec fn End.has_true_span(self) -> Bool {
+  identical(@span.low, @low_mark()) and identical(@span.high, @high_mark())
+}
+
 // Lays bar number `index` along the cut. Returns none unless each of its ends lands wholly on one
 // side, so also if the bar would miss the pane or cover one of its corners.
 pub fn Pane.divide(self, cut: Cut, bar_width: F64, index: Size) -> Division? {
@@ -87,6 +97,10 @@ pub fn Pane.divide(self, cut: Cut, bar_width: F64, index: Size) -> Division? {
       and @has_face(division.bar.end.on)
       and @has_part(division.left, division.bar.face(index, :left))
       and @has_part(division.right, division.bar.face(index, :right))
+  }
+
+  claim if result is some(division) {
+    division.bar.start.has_true_span() and division.bar.end.has_true_span()
   }
 
   claim if result is some(division) {
@@ -122,6 +136,7 @@ pub fn Pane.divide(self, cut: Cut, bar_width: F64, index: Size) -> Division? {
 // `offsets` has each corner's distance to the left of the bar's centre line.
 fn Pane.landing(self, side: Size, offsets: [F64], half_width: F64) -> End {
   claim result.on == @sides[side].face
+  claim result.has_true_span()
 
   next = (side + 1) % @sides.size
   (from, to) = (@sides[side].start, @sides[next].start)
