@@ -1,7 +1,7 @@
 // A frame with some bars in it. Bars are only added here, so this is where the rules are kept.
 import ./frame { Frame }
-import ./geometry { Degrees, Length }
-import ./pane { Bar, Cut, Division, End, Face, Member, Pane }
+import ./geometry { Degrees, Length, Point }
+import ./pane { Bar, Cut, Division, End, Face, Member, Pane, Side }
 
 pub const max_sides = 5
 
@@ -35,6 +35,9 @@ pub type Lattice {
   claim every later in 0..@bars.size {
     every earlier in 0..later { keep_apart(@bars[earlier], @bars[later], @joinery.gap) }
   }
+  // Nor does a joint crowd a corner of a pane. Only a side that's the frame's, whole, may be short.
+  claim every opening in @panes { has_roomy_sides(opening, @window, @joinery.gap) }
+  claim every bar in @bars { has_long_edges(bar, @joinery.gap) }
   // The search for crowding relies on each end's span, and on the lists of bars by member.
   claim every bar in @bars { bar.start.has_true_span() and bar.end.has_true_span() }
   claim every i, bar in @bars {
@@ -71,6 +74,26 @@ spec fn leave_gap(a: End, b: End, gap: F64) -> Bool {
   }
 }
 
+spec fn has_roomy_sides(opening: Pane, window: Frame, gap: F64) -> Bool {
+  every i, side in opening.sides {
+    (opening.end_of(i) - side.start).length() >= gap
+      or is_frame_side(side, opening.end_of(i), window)
+  }
+}
+
+spec fn is_frame_side(side: Side, end: Point, window: Frame) -> Bool {
+  corners = window.corners
+  side.face.member is :frame(i)
+    and i < corners.size
+    and identical(side.start, corners[i])
+    and identical(end, corners[(i + 1) % corners.size])
+}
+
+spec fn has_long_edges(bar: Bar, gap: F64) -> Bool {
+  (bar.end.left - bar.start.left).length() >= gap
+    and (bar.start.right - bar.end.right).length() >= gap
+}
+
 spec fn is_listed(bars_ending_on: Map<Member, List<Size>>, end: End, bar: Int) -> Bool {
   bars_ending_on.get(end.on.member) is some(listed) and any i in listed { i == bar }
 }
@@ -103,6 +126,12 @@ pub fn Lattice.consider(self, at: Size, cut: Cut) -> Division {
 
   claim if succeeds {
     every earlier in @bars { keep_apart(earlier, result.bar, @joinery.gap) }
+  }
+
+  claim if succeeds {
+    has_roomy_sides(result.left, @window, @joinery.gap)
+      and has_roomy_sides(result.right, @window, @joinery.gap)
+      and has_long_edges(result.bar, @joinery.gap)
   }
 
   whole = @panes[at]
@@ -149,7 +178,7 @@ fn has_few_sides(part: Pane, whole: Pane) -> Bool {
 // Every corner of a pane is a joint, so none of the three sides that a cut makes may be short.
 fn crowds_a_corner(part: Pane, gap: F64) -> Bool {
   last = part.sides.size - 1
-  [last - 1, last, 0].any(side => part.side_length(side) < gap)
+  not [last - 1, last, 0].all(side => part.side_length(side) >= gap)
 }
 
 // This finds the joints on the member's other face, which aren't corners of the pane.

@@ -68,6 +68,25 @@ pub spec fn Pane.has_part(self, part: Pane, new_face: Face) -> Bool {
     and every side in part.sides { side.face == new_face or @has_face(side.face) }
 }
 
+pub spec fn Pane.end_of(self, side: Int) -> Point {
+  require 0 <= side < @sides.size
+
+  @sides[if side + 1 < @sides.size { side + 1 } else { 0 }].start
+}
+
+// The part's last side runs between these points, and all but the sides next to it are this pane's.
+pub spec fn Pane.is_cut_off(self, part: Pane, from: Point, to: Point) -> Bool {
+  last = part.sides.size - 1
+  last >= 2
+    and identical(part.sides[last].start, from)
+    and identical(part.sides[0].start, to)
+    and every i in 1..last - 1 { @has_side(part.sides[i], part.sides[i + 1].start) }
+}
+
+spec fn Pane.has_side(self, side: Side, end: Point) -> Bool {
+  any i in 0..@sides.size { identical(@sides[i], side) and identical(@end_of(i), end) }
+}
+
 pub spec fn Bar.face(self, index: Size, hand: Hand) -> Face {
   Face { member: :bar(index), hand, heading: @heading }
 }
@@ -101,6 +120,11 @@ pub fn Pane.divide(self, cut: Cut, bar_width: F64, index: Size) -> Division? {
 
   claim if result is some(division) {
     division.bar.start.has_true_span() and division.bar.end.has_true_span()
+  }
+
+  claim if result is some(Division { bar, left, right }) {
+    @is_cut_off(left, bar.start.left, bar.end.left)
+      and @is_cut_off(right, bar.end.right, bar.start.right)
   }
 
   claim if result is some(division) {
@@ -156,6 +180,7 @@ fn Pane.part(self, first: Size, start: Point, last: Size, edge: Side) -> Pane {
 
   claim result.sides.size == last - first + 2 + (if first < last { 0 } else { @sides.size })
   claim every side in result.sides { side.face == edge.face or @has_face(side.face) }
+  claim @is_cut_off(result, edge.start, start)
 
   var sides: List<Side> = [Side { start, face: @sides[first].face }]
   if first < last {
