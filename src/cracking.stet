@@ -11,7 +11,7 @@ const candidates_compared = 24
 const proposals_per_pane = 2_000
 
 // No cut that could be declined leaves one part with more than three times the other's area.
-const worst_imbalance = 0.5
+const max_area_ratio = 3.0
 
 // A bar that's within this many degrees of square to a side, or parallel to it, looks planned.
 const regular_within = 20.0
@@ -33,6 +33,10 @@ pub fn design(window: Frame, joinery: Joinery, pane_size: Length, seed: u64) -> 
 
   claim if succeeds { identical(result.joinery, joinery) }
 
+  claim before Lattice.add_bar(work, at, cut) {
+    work.consider(at, cut) returns division and is_fair(work.panes[at], division)
+  }
+
   var rng = random.new(seed), best: Lattice? = none, fewest = Int.max_value(), bars_tried = 0
   for _ in 0..max_attempts {
     attempt = crack(window, joinery, pane_size, edit rng)
@@ -49,6 +53,12 @@ pub fn design(window: Frame, joinery: Joinery, pane_size: Length, seed: u64) -> 
   }
 
   best else fail TooManySides {}
+}
+
+// Neither part has over three times the other's area, unless the pane had too many sides to leave.
+spec fn is_fair(whole: Pane, division: Division) -> Bool {
+  (left, right) = (division.left.area(), division.right.area())
+  whole.sides.size > 5 or (left <= 3.0 * right and right <= 3.0 * left)
 }
 
 pub fn count_too_large(work: Lattice, pane_size: Length) -> Int {
@@ -79,14 +89,22 @@ fn crack(window: Frame, joinery: Joinery, pane_size: Length, edit rng: Rng) -> L
 }
 
 fn best_cut(work: Lattice, at: Size, edit rng: Rng) -> Cut? {
+  claim if result is some(cut) {
+    work.consider(at, cut) returns division and is_fair(work.panes[at], division)
+  }
+
   whole = work.panes[at]
   var best: Cut? = none, lowest_cost = F64.infinity(), compared = 0
   for tried in 0..proposals_per_pane {
+    invariant if best is some(cut) {
+      work.consider(at, cut) returns division and is_fair(whole, division)
+    }
+
     // Proposals start near the pane's centre, where cuts balance, and stray as those are rejected.
     stray = 0.15 + 0.85 * F64(tried) / F64(proposals_per_pane)
     cut = propose(whole, work.joinery.sharpest, stray, edit rng)
     division = work.consider(at, cut) catch _ { continue }
-    if imbalance(division) > worst_imbalance and not has_too_many_sides(whole) { continue }
+    if not (is_balanced(division) or has_too_many_sides(whole)) { continue }
 
     price = cost(whole, division)
     if price < lowest_cost {
@@ -116,6 +134,11 @@ fn cost(whole: Pane, division: Division) -> F64 {
   imbalance(division)
     + 1.5 * max(thinness(division.left), thinness(division.right))
     + 0.25 * regularity(whole, division)
+}
+
+fn is_balanced(division: Division) -> Bool {
+  (left, right) = (division.left.area(), division.right.area())
+  left <= max_area_ratio * right and right <= max_area_ratio * left
 }
 
 // This is 0 for equal areas, and nears 1 as one part takes everything.

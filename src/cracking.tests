@@ -105,7 +105,55 @@ fn expect_buildable(work: Lattice) {
   }
 }
 
-test "any lattice can be built" (
+// Returns the part of a convex outline that's on the right of the edge's line.
+fn right_of(edge: Edge, outline: [Point]) -> List<Point> {
+  var kept = List<Point>()
+  for side in edges(outline) {
+    (from, to) = (edge.leftward(side.from), edge.leftward(side.to))
+    if from < 0.0 { kept.push(side.from) }
+    if (from < 0.0) != (to < 0.0) { kept.push(side.from.mix(side.to, from / (from - to))) }
+  }
+
+  kept
+}
+
+// The opening that a bar was laid in, and the areas that it left on its two hands.
+data Split { whole: List<Point>, smaller: F64, larger: F64 }
+
+// Lays the bars again in an empty frame, by plain clipping, and expects to get the same panes.
+fn replay(work: Lattice) -> List<Split> {
+  var openings: List<List<Point>> = [work.window.corners], splits = List<Split>()
+  for index, bar in work.bars {
+    at = openings.find_where(opening => is_within(bar.corners(), opening))
+      else panic("the bar isn't in one opening")
+    whole = openings.swap_remove(at)
+    parts = faces(work, :bar(index)).map(face => right_of(face, whole))
+    areas = parts.map(part => geometry.signed_area(part)).sorted_by(area => area)
+    splits.push(Split { whole, smaller: areas[0], larger: areas[1] })
+    openings.append(parts)
+  }
+
+  expect openings.size == work.panes.size
+  for opening in openings {
+    expect work.panes.any(other => {
+      corners = other.corners()
+      corners.size == opening.size
+        and opening.all(p => corners.any(corner => (corner - p).length() < 0.001))
+    })
+  }
+
+  splits
+}
+
+fn expect_fair_cuts(work: Lattice, pane_size: F64) {
+  for split in replay(work) {
+    if split.whole.size > 5 { continue }
+    expect split.larger <= 3.0 * split.smaller + 0.001
+    expect geometry.signed_area(split.whole) > pane_size * pane_size - 0.001
+  }
+}
+
+test "any lattice can be built, and its cuts are balanced and needed" (
   shape: Shape,
   bar_width: BarWidth,
   sharpest: JointAngle,
@@ -115,7 +163,23 @@ test "any lattice can be built" (
 ) {
   set_time_limit(120s)
   joinery = Joinery { bar_width: F64(bar_width), sharpest, gap: F64(gap) }
-  expect_buildable(cracked(shape.text, joinery, F64(pane_size), seed))
+  work = cracked(shape.text, joinery, F64(pane_size), seed)
+  expect_buildable(work)
+  expect_fair_cuts(work, F64(pane_size))
+}
+
+test "where few cuts fit, a pane stays whole sooner than take a lopsided one" {
+  joinery = Joinery { bar_width: 12.0, sharpest: each(35, 50), gap: 24.0 }
+  work = cracked(each("600x900", "triangle:800"), joinery, 70.0, u64(each(1..4)))
+  expect count_too_large(work, 70.0) > 0
+  expect_fair_cuts(work, 70.0)
+}
+
+test "comparing candidates gives more even cuts than the limit asks for" {
+  splits = replay(cracked("1200x1500", usual, 100.0, u64(each(1..4))))
+
+  // The mean is about 1.1. It's 1.3 if the first cut that fits is taken.
+  expect splits.sum(split => split.larger / split.smaller) / F64(splits.size) < 1.2
 }
 
 test "ordinary windows are divided all the way, into panes of like size" {

@@ -158,6 +158,17 @@ pub fn Lattice.add_bar(edit self, at: Size, cut: Cut) {
   // A bar that's been fitted is never moved or cut again, and a rejected cut leaves no trace.
   claim every i, fitted in old @bars { identical(@bars[i], fitted) }
   claim if fails { identical(self, old self) }
+
+  // It lays just what `consider` foresaw, and leaves the other panes alone.
+  claim if (old self).consider(at, cut) returns Division { bar, left, right } {
+    succeeds
+      and identical(@bars, old @bars + [bar])
+      and identical(@panes[at], left)
+      and identical(@panes[@panes.size - 1], right)
+  }
+
+  claim every i, other in old @panes { i == at or identical(@panes[i], other) }
+  claim identical(@window, old @window) and identical(@joinery, old @joinery)
   claim if succeeds and (old @panes)[at].sides.size <= 6 {
     @panes[at].sides.size <= 5 and @panes[@panes.size - 1].sides.size <= 5
   }
