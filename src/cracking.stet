@@ -2,7 +2,7 @@
 import math { pi }
 import random { Rng }
 import ./frame { Frame }
-import ./geometry { Degrees, Length }
+import ./geometry { Degrees, Heading, Length }
 import ./lattice { Joinery, Lattice }
 import ./pane { Cut, Division, Pane }
 
@@ -31,7 +31,11 @@ pub fn design(window: Frame, joinery: Joinery, pane_size: Length, seed: u64) -> 
     every opening in result.panes { 3 <= opening.sides.size <= 5 }
   }
 
-  claim if succeeds { identical(result.joinery, joinery) }
+  claim if succeeds {
+    identical(result.window, window) and identical(result.joinery, joinery)
+  }
+
+  claim if succeeds and has_whole_corners(window) { has_whole_joints(result) }
 
   claim before Lattice.add_bar(work, at, cut) {
     work.consider(at, cut) returns division and is_fair(work.panes[at], division)
@@ -39,6 +43,8 @@ pub fn design(window: Frame, joinery: Joinery, pane_size: Length, seed: u64) -> 
 
   var rng = random.new(seed), best: Lattice? = none, fewest = Int.max_value(), bars_tried = 0
   for _ in 0..max_attempts {
+    invariant if best is some(work) and has_whole_corners(window) { has_whole_joints(work) }
+
     attempt = crack(window, joinery, pane_size, edit rng)
     if attempt.panes.any(opening => has_too_many_sides(opening)) { continue }
 
@@ -61,6 +67,41 @@ spec fn is_fair(whole: Pane, division: Division) -> Bool {
   whole.sides.size > 5 or (left <= 3.0 * right and right <= 3.0 * left)
 }
 
+spec fn are_whole_degrees_apart(a: Heading, b: Heading) -> Bool {
+  a.units.floor_mod(100) == b.units.floor_mod(100)
+}
+
+// Headings count from the frame's first side here, since a frame may be tilted.
+spec fn is_whole(heading: Heading, window: Frame) -> Bool {
+  are_whole_degrees_apart(heading, window.side_heading(0))
+}
+
+spec fn has_whole_corners(window: Frame) -> Bool {
+  every i in 0..window.corners.size { is_whole(window.side_heading(i), window) }
+}
+
+spec fn has_whole_bars(work: Lattice) -> Bool {
+  every bar in work.bars { is_whole(bar.heading, work.window) }
+}
+
+spec fn has_whole_joints(work: Lattice) -> Bool {
+  every bar in work.bars {
+    bar.joint_angle(bar.start).units % 100 == 0 and bar.joint_angle(bar.end).units % 100 == 0
+  }
+}
+
+proof fn faces_are_whole(work: Lattice) {
+  claim if has_whole_corners(work.window) and has_whole_bars(work) {
+    every opening in work.panes {
+      every side in opening.sides { is_whole(side.face.heading, work.window) }
+    }
+  }
+}
+
+proof fn joints_are_whole(work: Lattice) {
+  claim if has_whole_corners(work.window) and has_whole_bars(work) { has_whole_joints(work) }
+}
+
 pub fn count_too_large(work: Lattice, pane_size: Length) -> Int {
   work.panes.count(opening => is_too_large(opening, pane_size))
 }
@@ -72,19 +113,30 @@ fn has_too_many_sides(opening: Pane) -> Bool { opening.sides.size > lattice.max_
 // Divides panes until each is small enough or has no cut left. It goes a generation at a time, so
 // that the long bars come early in the list.
 fn crack(window: Frame, joinery: Joinery, pane_size: Length, edit rng: Rng) -> Lattice {
+  claim identical(result.window, window) and identical(result.joinery, joinery)
+  claim if has_whole_corners(window) { has_whole_joints(result) }
+
   var work = Lattice(window, joinery), waiting = Deque<Size>()
   waiting.push_back(0)
   while waiting.pop_front() is some(at) {
+    invariant identical(work.window, window) and identical(work.joinery, joinery)
+    invariant if has_whole_corners(window) { has_whole_bars(work) }
+
     if not (is_too_large(work.panes[at], pane_size) or has_too_many_sides(work.panes[at])) {
       continue
     }
 
     cut = best_cut(work, at, edit rng) else continue
+    prove if has_whole_corners(window) { is_whole(cut.heading, window) } by {
+      faces_are_whole(work)
+    }
+
     work.add_bar(at, cut) catch _ { panic("this cut was just accepted") }
     waiting.push_back(at)
     waiting.push_back(work.panes.size - 1)
   }
 
+  proof joints_are_whole(work)
   work
 }
 
@@ -93,12 +145,16 @@ fn best_cut(work: Lattice, at: Size, edit rng: Rng) -> Cut? {
     work.consider(at, cut) returns division and is_fair(work.panes[at], division)
   }
 
+  claim if result is some(cut) { is_whole_degrees_from_a_side(cut, work.panes[at]) }
+
   whole = work.panes[at]
   var best: Cut? = none, lowest_cost = F64.infinity(), compared = 0
   for tried in 0..proposals_per_pane {
     invariant if best is some(cut) {
       work.consider(at, cut) returns division and is_fair(whole, division)
     }
+
+    invariant if best is some(cut) { is_whole_degrees_from_a_side(cut, whole) }
 
     // Proposals start near the pane's centre, where cuts balance, and stray as those are rejected.
     stray = 0.15 + 0.85 * F64(tried) / F64(proposals_per_pane)
@@ -119,9 +175,14 @@ fn best_cut(work: Lattice, at: Size, edit rng: Rng) -> Cut? {
   best
 }
 
-// The cut is a whole number of degrees from one of the sides. So if the frame's corners are whole
-// degrees, all the joints are too.
+spec fn is_whole_degrees_from_a_side(cut: Cut, whole: Pane) -> Bool {
+  any side in whole.sides { are_whole_degrees_apart(cut.heading, side.face.heading) }
+}
+
 fn propose(whole: Pane, sharpest: Degrees, stray: F64, edit rng: Rng) -> Cut {
+  // So if the frame's corners are whole degrees, all the joints are too.
+  claim is_whole_degrees_from_a_side(result, whole)
+
   side = whole.sides[rng.below(whole.sides.size)]
   least = sharpest.to_int(:ceiling)
   heading = geometry.heading(Degrees(rng.between(least, 180 - least)) + side.face.heading)

@@ -196,6 +196,22 @@ test "it looks like ice: there are triangles and pentagons, and few square joint
   expect work.bars.count(bar => bar.joint_angle(bar.start) > 85) < work.bars.size / 5
 }
 
+test "in a rectangle or a regular frame, the wood meets at whole degrees" {
+  shape =
+    each("600x900", "triangle:900", "square:700", "pentagon:700", "hexagon:800", "octagon:800")
+  work = cracked(shape, Joinery { ..usual, sharpest: each(35, 37.25) }, 110.0, u64(each(1..3)))
+  expect work.bars.size > 20
+  for index, bar in work.bars {
+    edge = faces(work, :bar(index))[0]
+    for end in [bar.start, bar.end] {
+      face = faces(work, end.on.member)[0]
+      (a, b) = (edge.to - edge.from, face.to - face.from)
+      degrees = a.cross(b).atan2(a.dot(b)).to_degrees()
+      expect degrees.is_near(degrees.round(), tolerance)
+    }
+  }
+}
+
 test "a saw that only cuts square still divides a rectangle" {
   work = cracked("600x900", Joinery { ..usual, sharpest: 90 }, 150.0, 1)
   expect_buildable(work)

@@ -22,6 +22,30 @@ test "a list that was worked out by hand" {
     """
 }
 
+type Height = Int where 500 <= it <= 1_000_000
+
+fn expect_whole_degrees(shape: Str, pane_size: F64, seed: u64) {
+  work = cracking.design(frame.parse(shape), joinery, pane_size, seed)
+  expect work.bars.size > 0
+  for line in write(work).lines()[3..3 + work.bars.size] {
+    // The only fractions in a row are the length and the two places.
+    expect line.count(".") == 3
+  }
+}
+
+test "a rectangle or a regular frame of any size is listed in whole degrees" (
+  height: Height,
+  seed: u64,
+) {
+  for start in ["{height}x", "triangle:", "square:", "pentagon:", "hexagon:", "octagon:"] {
+    expect_whole_degrees("{start}{F64(height) * 0.8}", F64(height) / 4.0, seed)
+  }
+}
+
+test "so is a rectangle that's tilted" (seed: u64) {
+  expect_whole_degrees("0,0 400,300 -20,860 -420,560", 130.0, seed)
+}
+
 // One end of a bar, as read from the list. The bar is on the left of `along`, which runs along the
 // face that it meets. `lead` is how far the bar's left edge reaches past its centre line.
 data Joint { mark: Point, along: Point, lead: F64 }

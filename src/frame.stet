@@ -1,6 +1,6 @@
 // The opening of a window frame, and the ways that a user can describe one.
 import math { pi }
-import ./geometry { Length, Point, point }
+import ./geometry { Heading, Length, Point, point }
 
 // A convex polygon, whose corners run counterclockwise.
 pub type Frame { pub readonly corners: List<Point> }
@@ -38,6 +38,12 @@ pub fn Frame.new(take corners: List<Point>) -> Frame {
   if geometry.signed_area(corners) < 0.0 { corners[1..].reverse() }
   if not is_convex(corners) { fail FrameError.not_convex }
   Frame { corners }
+}
+
+pub spec fn Frame.side_heading(self, side: Int) -> Heading {
+  require 0 <= side < @corners.size
+
+  geometry.heading_between(@corners[side], @corners[(side + 1) % @corners.size])
 }
 
 fn is_in_reach(coordinate: F64) -> Bool { coordinate.abs() <= geometry.longest_length }

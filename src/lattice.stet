@@ -115,6 +115,7 @@ pub fn Lattice.consider(self, at: Size, cut: Cut) -> Division {
     result.left.sides.size <= 5 and result.right.sides.size <= 5
   }
 
+  claim if succeeds { result.bar.heading == cut.heading }
   claim if succeeds {
     can_be_cut(result.bar, result.bar.start, @joinery.sharpest)
       and can_be_cut(result.bar, result.bar.end, @joinery.sharpest)

@@ -92,10 +92,7 @@ pub spec fn Bar.face(self, index: Size, hand: Hand) -> Face {
 }
 
 pub spec fn Face.is_inside_of(self, window: Frame, side: Size) -> Bool {
-  corners = window.corners
-  side < corners.size
-    and @hand == :left
-    and @heading == geometry.heading_between(corners[side], corners[(side + 1) % corners.size])
+  side < window.corners.size and @hand == :left and @heading == window.side_heading(side)
 }
 
 // These say how far along its support an end begins and finishes, from the end's own corners.
@@ -118,6 +115,7 @@ pub fn Pane.divide(self, cut: Cut, bar_width: F64, index: Size) -> Division? {
       and @has_part(division.right, division.bar.face(index, :right))
   }
 
+  claim if result is some(division) { division.bar.heading == cut.heading }
   claim if result is some(division) {
     division.bar.start.has_true_span() and division.bar.end.has_true_span()
   }
