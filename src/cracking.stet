@@ -103,6 +103,8 @@ proof fn joints_are_whole(work: Lattice) {
 }
 
 pub fn count_too_large(work: Lattice, pane_size: Length) -> Int {
+  claim (result == 0) == every opening in work.panes { not opening.area() > pane_size * pane_size }
+
   work.panes.count(opening => is_too_large(opening, pane_size))
 }
 

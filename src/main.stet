@@ -37,7 +37,35 @@ fn report(exit_code: u8, message: Str) -> u8 {
   io.report(exit_code, "ice-lattice: {system.unquoted_line(message)}")
 }
 
+fn warn_of_large_panes(count: Int) -> u8 {
+  stuck = count.with_noun("pane is", "panes are")
+  report(0, "warning: {stuck} larger than asked, since no cut was found to fit. {advice}")
+}
+
 fn main() -> u8 {
+  // The design keeps to the user's own limits, and it's the one that's drawn and listed.
+  claim before cracking.design(_, joinery, pane_size, _) {
+    any cli.read<Options>(_, _, _, _, _) returned options {
+      joinery.bar_width == options.bar_width
+        and joinery.sharpest == options.sharpest
+        and joinery.gap == (options.gap else (2.0 * options.bar_width))
+        and pane_size == options.pane_size
+    }
+  }
+
+  claim before drawing.draw(work, _) {
+    last cracking.design returned made and identical(work, made)
+  }
+
+  claim before cut_list.write(work) { last cracking.design returned made and identical(work, made) }
+
+  // A run that succeeds has no pane that's larger than asked, unless it warns of that.
+  claim if result == 0 and not warn_of_large_panes called {
+    every cracking.design(_, _, pane_size, _) returned made {
+      every opening in made.panes { not opening.area() > pane_size * pane_size }
+    }
+  }
+
   options = cli.read<Options>("ice-lattice") catch e { return cli.report(e) }
   window = frame.parse(options.frame) catch e { return report(2, e.message) }
   joinery = Joinery {
@@ -61,7 +89,5 @@ fn main() -> u8 {
   io.write_stdout(cut_list.write(work)) catch e { return report(3, "the list is incomplete: {e}") }
 
   too_large = cracking.count_too_large(work, options.pane_size)
-  if too_large == 0 { return 0 }
-  stuck = too_large.with_noun("pane is", "panes are")
-  report(0, "warning: {stuck} larger than asked, since no cut was found to fit. {advice}")
+  if too_large == 0 { 0 } else { warn_of_large_panes(too_large) }
 }

@@ -32,6 +32,39 @@ test "the user is told of a pane that's too large" with scenarios {
   })
 }
 
+test "the warning counts the panes that are over the size asked for" with scenarios {
+  with_tool(() => {
+    joinery = Joinery { bar_width: 12.0, sharpest: 50, gap: 24.0 }
+    work = cracking.design(frame.parse("300x400"), joinery, 60.0, 1)
+    count = work.panes.count(opening => opening.area() > 3600.0)
+    expect 1 < count < work.panes.size
+    run = run_command("300x400 -w 12 -a 50 -p 60 -o a.svg")
+    expect run.exit_code == 0
+    expect run.stderr.starts_with("ice-lattice: warning: {count} panes are larger than asked")
+  })
+}
+
+test "a pane may be just the size asked for, and no larger" with scenarios {
+  with_tool(() => {
+    expect run_command("100x100 -w 60 -p 100 -o a.svg").stderr == ""
+    expect run_command("100x100.01 -w 60 -p 100 -o a.svg").stderr.contains("1 pane is larger")
+  })
+}
+
+test "the defaults are those in README.md, and give the list that it shows" with scenarios {
+  with_tool(() => {
+    expect run_command("600x900 -o a.svg")
+      == run_command("600x900 -w 10 -p 130 -a 35 -s 1 -o a.svg")
+    expect run_command("300x400 -o a.svg").stdout.starts_with("""
+      7 bars and 8 panes, from 1431.1 mm of wood 10 mm wide
+
+      Bar  Length  Starts on     At  Angle  Tip    Ends on     At  Angle  Tip
+        1   356.0  F4         300.4     59  right  F2       279.9     59  left
+        2   287.0  1 left      70.9     37  left   F3       135.0     68  right
+      """)
+  })
+}
+
 test "a frame that can't be divided gives no design" with scenarios {
   with_tool(() => {
     run = run_command("octagon:100 -o a.svg")

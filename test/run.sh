@@ -10,3 +10,11 @@ grep -q usage help
 "$PROGRAM" 600x900 -o b.svg > b.txt
 cmp a.svg b.svg
 cmp a.txt b.txt
+
+# A list that can't be written isn't passed off as complete.
+if [ -w /dev/full ]; then
+  code=0
+  "$PROGRAM" 600x900 -o c.svg > /dev/full 2> complaint || code=$?
+  test "$code" -eq 3
+  grep -q 'the list is incomplete' complaint
+fi
