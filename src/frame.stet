@@ -2,6 +2,10 @@
 import math { pi }
 import ./geometry { Heading, Length, Point, point }
 
+// A float holds a coordinate such as 100.2 only nearly. Within reach of the origin, it's off by far
+// less than this nanometre.
+const rounding = 1e-6
+
 // A convex polygon, whose corners run counterclockwise.
 pub type Frame { pub readonly corners: List<Point> }
   claim @corners.size >= 3
@@ -30,9 +34,7 @@ pub fn Frame.new(take corners: List<Point>) -> Frame {
   }
 
   for i, corner in corners {
-    if Length.of((corners[(i + 1) % corners.size] - corner).length()) is none {
-      fail FrameError.bad_size
-    }
+    if not is_fit_side(corner, corners[(i + 1) % corners.size]) { fail FrameError.bad_size }
   }
 
   if geometry.signed_area(corners) < 0.0 { corners[1..].reverse() }
@@ -48,10 +50,21 @@ pub spec fn Frame.side_heading(self, side: Int) -> Heading {
 
 fn is_in_reach(coordinate: F64) -> Bool { coordinate.abs() <= geometry.longest_length }
 
+fn is_fit_side(from: Point, to: Point) -> Bool {
+  geometry.shortest_length - rounding <= (to - from).length() <= geometry.longest_length + rounding
+}
+
+// The corner stands out from the line between its neighbors, and not just by rounding.
+fn turns_left(previous: Point, corner: Point, next: Point) -> Bool {
+  (corner - previous).cross(next - corner) > rounding * (next - previous).length()
+}
+
 // Tests every corner against every side, so as to refuse a star that winds around twice.
 fn is_convex(corners: [Point]) -> Bool {
   for i, from in corners {
     next = (i + 1) % corners.size
+    if not turns_left(from, corners[next], corners[(i + 2) % corners.size]) { return false }
+
     side = corners[next] - from
     for j, other in corners {
       if j != i and j != next and side.cross(other - from) <= 0.0 { return false }

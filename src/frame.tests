@@ -1,3 +1,5 @@
+import random
+
 test "a rectangle starts at its lower left corner" {
   expect parse("600x900.5").corners
     == [point(0, 0), point(600, 0), point(600, 900.5), point(0, 900.5)]
@@ -29,4 +31,66 @@ test "a frame that makes no sense is refused" {
   expect parse(each("0x5", "-5x5", "1e7x5", "hexagon:0", "0,0 9,0 9,0 0,9")) fails :bad_size
   expect parse("0,0 1e300,0 0,5") fails :far_corner
   expect parse("0,0 5,5") fails :too_few_corners
+}
+
+test "three corners in a line are refused, though floats put one a hair outside it" {
+  expect parse("0.1,0.2 100.2,100.5 200.3,200.8 0,500") fails :not_convex
+}
+
+test "a corner that's barely bent is still a corner" {
+  expect parse("0,0 500000,-0.001 1000000,0 500000,500").corners.size == 4
+}
+
+test "a side may be exactly as short or as long as the limit" {
+  _ = parse(each("square:0.1", "0.2,0 0.3,0 0.3,5", "0.1x1000000", "square:1000000"))
+  expect parse(each("0,0 0.0999,0 0,5", "-0.001,0 1000000,0 500000,5")) fails :bad_size
+}
+
+test "either coordinate may be out of reach" {
+  expect parse(
+    each("-1000001,0 -999999,0 -999999,5", "0,999999 5,999999 0,1000001")
+  ) fails :far_corner
+}
+
+// These are in tenths of a millimetre, which Ints hold exactly and floats don't.
+type Tenths = (Int, Int)
+type Origin = Int where -9_000_000 <= it <= 9_000_000
+type Step = Int where 1 <= it <= 9_999
+
+fn turn(a: Tenths, b: Tenths, c: Tenths) -> Int {
+  ((b.0 - a.0) * (c.1 - a.1) - (b.1 - a.1) * (c.0 - a.0)).sign()
+}
+
+// Corners are in convex order if every three of them turn the same way.
+fn turns(corners: [Tenths]) -> Set<Int> {
+  var found = Set<Int>()
+  for k, c in corners {
+    for j, b in corners[..k] {
+      for a in corners[..j] { found.add(turn(a, b, c)) }
+    }
+  }
+
+  found
+}
+
+test "corners are accepted just when exact arithmetic finds them convex" (
+  origin: (Origin, Origin),
+  step: (Step, Step),
+  seed: u64,
+) {
+  var rng = random.new(seed)
+  for _ in 0..100 {
+    // On a small grid, corners often repeat or fall in a line.
+    corners: List<Tenths> = List.filled_by(rng.between(3, 6), _ => {
+      (origin.0 + step.0 * rng.below(4), origin.1 + step.1 * rng.below(4))
+    })
+
+    points = corners.map(((x, y)) => point(F64(x) / 10.0, F64(y) / 10.0))
+    text = points.map(p => "{p.x},{p.y}").join(" ")
+    match turns(corners).keys() {
+      [1] => expect parse(text).corners == points
+      [-1] => expect parse(text).corners == [points[0]] + points[1..].reversed()
+      else => expect parse(text) fails _
+    }
+  }
 }
