@@ -102,6 +102,10 @@ fn expect_buildable(work: Lattice) {
     sides = faces(work, :bar(index))
     expect sides[0].leftward(sides[1].from).is_near(work.joinery.bar_width, tolerance)
     expect sides.all(side => side.length() >= work.joinery.gap - tolerance)
+
+    // It starts at its lower end, or at its left end if it's level.
+    run = sides[0].to - sides[0].from
+    expect if run.y.abs() < tolerance { run.x > 0.0 } else { run.y > 0.0 }
   }
 }
 
@@ -247,6 +251,18 @@ test "starting again frees a pane that was stuck" {
   for seed in seeds {
     expect count_too_large(design(frame.parse("400x500"), joinery, 85.0, seed), 85.0) == 0
   }
+}
+
+test "if every attempt leaves panes stuck, the one with the fewest is kept" {
+  (window, joinery) = (frame.parse("300x400"), Joinery { bar_width: 12.0, sharpest: 50, gap: 24.0 })
+  seed = u64(each(1..4))
+  var rng = random.new(seed), stuck = List<Int>()
+  for _ in 0..max_attempts {
+    stuck.push(count_too_large(crack(window, joinery, 60.0, edit rng), 60.0))
+  }
+
+  expect not stuck.has(0)
+  expect count_too_large(design(window, joinery, 60.0, seed), 60.0) == stuck.min()
 }
 
 test "a pane with no cut stays whole, and is counted" {

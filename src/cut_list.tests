@@ -1,6 +1,6 @@
 import ./cracking
 import ./frame
-import ./geometry { point }
+import ./geometry { Degrees, point }
 import ./lattice { Joinery }
 import ./pane { Cut }
 
@@ -20,6 +20,15 @@ test "a list that was worked out by hand" {
       2   292.8  1 right    100.0     45  right  F3        45.0     45  right
 
     """
+}
+
+test "an end that's only just off square still has its tip named" {
+  (heading, tips) = each((Degrees(89.99), ["left", "right"]), (Degrees(90.01), ["right", "left"]))
+  var work = Lattice(frame.parse("400x300"), joinery)
+  work.add_bar(0, Cut { through: point(150, 0), heading })
+  words = write(work).lines()[3].words().list()
+  expect [words[4], words[8]] == ["89.99", "89.99"]
+  expect [words[5], words[9]] == tips
 }
 
 type Height = Int where 500 <= it <= 1_000_000

@@ -55,3 +55,38 @@ test "each piece has its name in its middle, and a dot at its start" {
   plain = draw(work, has_labels: false).text()
   expect not plain.contains("<text") and not plain.contains("<circle")
 }
+
+test "every name in the list is on its own piece, with the dot toward its start" (seed: u64) {
+  work = cracking.design(frame.parse("-100,50 500,50 400,450 0,350"), joinery, 130.0, seed)
+  svg = draw(work, has_labels: true).text()
+  outline = polygons(svg, "frame")[0]
+  var pieces = List<(Text, Point, Point)>()
+  for i, from in outline {
+    pieces.push(("F{i + 1}", from, outline[(i + 1) % outline.size]))
+  }
+
+  for i, bar in polygons(svg, "bars") {
+    pieces.push(("{i + 1}", bar[0].mix(bar[1], 0.5), bar[2].mix(bar[3], 0.5)))
+  }
+
+  lines = between(svg, "<g id=\"labels\"", "</g>").lines()[1..]
+  expect lines.size == 2 * pieces.size
+  for i, (name, from, to) in pieces {
+    dot = read_point(between(lines[2 * i], "translate(", ")"))
+    middle = read_point(between(lines[2 * i + 1], "translate(", ")"))
+    expect between(lines[2 * i + 1], ">", "<") == name
+    expect (dot - from).length() < (dot - to).length()
+
+    // A side's name is in the middle of the frame's wood, which is 25 mm wide.
+    offset = if i < outline.size { 12.5 } else { 0.0 }
+    expect (middle - from.mix(to, 0.5)).length().is_near(offset, 0.002)
+  }
+}
+
+test "the frame shows two and a half bars wide" {
+  svg = draw(Lattice(frame.parse("400x300"), joinery), has_labels: false).text()
+
+  // The stroke straddles the opening's edge, and the panes are painted over its inner half.
+  expect between(svg, "<g id=\"frame\"", ">").contains(`stroke-width="50"`)
+  expect between(svg, "<g id=\"frame\"", "</svg>").contains(`<g id="panes">`)
+}
