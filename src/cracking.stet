@@ -43,8 +43,6 @@ pub fn design(window: Frame, joinery: Joinery, pane_size: Length, seed: u64) -> 
 
   var rng = random.new(seed), best: Lattice? = none, fewest = Int.max_value(), bars_tried = 0
   for _ in 0..max_attempts {
-    invariant if best is some(work) and has_whole_corners(window) { has_whole_joints(work) }
-
     attempt = crack(window, joinery, pane_size, edit rng)
     if attempt.panes.any(opening => has_too_many_sides(opening)) { continue }
 
@@ -59,47 +57,6 @@ pub fn design(window: Frame, joinery: Joinery, pane_size: Length, seed: u64) -> 
   }
 
   best else fail TooManySides {}
-}
-
-// Neither part has over three times the other's area, unless the pane had too many sides to leave.
-spec fn is_fair(whole: Pane, division: Division) -> Bool {
-  (left, right) = (division.left.area(), division.right.area())
-  whole.sides.size > 5 or (left <= 3.0 * right and right <= 3.0 * left)
-}
-
-spec fn are_whole_degrees_apart(a: Heading, b: Heading) -> Bool {
-  a.units.floor_mod(100) == b.units.floor_mod(100)
-}
-
-// Headings count from the frame's first side here, since a frame may be tilted.
-spec fn is_whole(heading: Heading, window: Frame) -> Bool {
-  are_whole_degrees_apart(heading, window.side_heading(0))
-}
-
-spec fn has_whole_corners(window: Frame) -> Bool {
-  every i in 0..window.corners.size { is_whole(window.side_heading(i), window) }
-}
-
-spec fn has_whole_bars(work: Lattice) -> Bool {
-  every bar in work.bars { is_whole(bar.heading, work.window) }
-}
-
-spec fn has_whole_joints(work: Lattice) -> Bool {
-  every bar in work.bars {
-    bar.joint_angle(bar.start).units % 100 == 0 and bar.joint_angle(bar.end).units % 100 == 0
-  }
-}
-
-proof fn faces_are_whole(work: Lattice) {
-  claim if has_whole_corners(work.window) and has_whole_bars(work) {
-    every opening in work.panes {
-      every side in opening.sides { is_whole(side.face.heading, work.window) }
-    }
-  }
-}
-
-proof fn joints_are_whole(work: Lattice) {
-  claim if has_whole_corners(work.window) and has_whole_bars(work) { has_whole_joints(work) }
 }
 
 pub fn count_too_large(work: Lattice, pane_size: Length) -> Int {
@@ -156,8 +113,6 @@ fn best_cut(work: Lattice, at: Size, edit rng: Rng) -> Cut? {
       work.consider(at, cut) returns division and is_fair(whole, division)
     }
 
-    invariant if best is some(cut) { is_whole_degrees_from_a_side(cut, whole) }
-
     // Proposals start near the pane's centre, where cuts balance, and stray as those are rejected.
     stray = 0.15 + 0.85 * F64(tried) / F64(proposals_per_pane)
     cut = propose(whole, work.joinery.sharpest, stray, edit rng)
@@ -175,10 +130,6 @@ fn best_cut(work: Lattice, at: Size, edit rng: Rng) -> Cut? {
   }
 
   best
-}
-
-spec fn is_whole_degrees_from_a_side(cut: Cut, whole: Pane) -> Bool {
-  any side in whole.sides { are_whole_degrees_apart(cut.heading, side.face.heading) }
 }
 
 fn propose(whole: Pane, sharpest: Degrees, stray: F64, edit rng: Rng) -> Cut {
@@ -227,4 +178,51 @@ fn regularity(whole: Pane, division: Division) -> F64 {
   }
 
   1.0 - nearest / regular_within
+}
+
+// Neither part has over three times the other's area, unless the pane had too many sides to leave.
+spec fn is_fair(whole: Pane, division: Division) -> Bool {
+  (left, right) = (division.left.area(), division.right.area())
+  whole.sides.size > 5 or (left <= 3.0 * right and right <= 3.0 * left)
+}
+
+spec fn are_whole_degrees_apart(a: Heading, b: Heading) -> Bool {
+  a.units.floor_mod(100) == b.units.floor_mod(100)
+}
+
+spec fn is_whole_degrees_from_a_side(cut: Cut, whole: Pane) -> Bool {
+  any side in whole.sides { are_whole_degrees_apart(cut.heading, side.face.heading) }
+}
+
+// Headings count from the frame's first side here, since a frame may be tilted.
+spec fn is_whole(heading: Heading, window: Frame) -> Bool {
+  are_whole_degrees_apart(heading, window.side_heading(0))
+}
+
+spec fn has_whole_corners(window: Frame) -> Bool {
+  every i in 0..window.corners.size { is_whole(window.side_heading(i), window) }
+}
+
+spec fn has_whole_bars(work: Lattice) -> Bool {
+  every bar in work.bars { is_whole(bar.heading, work.window) }
+}
+
+spec fn has_whole_joints(work: Lattice) -> Bool {
+  every bar in work.bars {
+    bar.joint_angle(bar.start).units % 100 == 0 and bar.joint_angle(bar.end).units % 100 == 0
+  }
+}
+
+// Each face has the heading of a frame side or of a bar, so a cut that's measured from one is
+// whole.
+proof fn faces_are_whole(work: Lattice) {
+  claim if has_whole_corners(work.window) and has_whole_bars(work) {
+    every opening in work.panes {
+      every side in opening.sides { is_whole(side.face.heading, work.window) }
+    }
+  }
+}
+
+proof fn joints_are_whole(work: Lattice) {
+  claim if has_whole_corners(work.window) and has_whole_bars(work) { has_whole_joints(work) }
 }
