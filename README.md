@@ -41,22 +41,37 @@ can't be written. A design of 30,000 bars takes about a second, and one of 700,0
 and 1.1 GB.
 
 ## What's proved, and what's tested
-Proved of every design, as the program records it:
-- Each bar ends on the frame or on earlier bars, and adding a bar never changes an earlier one.
+Proved of every design:
+- Each bar ends on sides that the frame has, or on earlier bars, and adding a bar never changes an
+  earlier one.
 - There's exactly one more pane than there are bars.
 - Every pane has at least three sides. Dividing one of up to six sides gives two of at most five.
-- No bar's direction is closer than the sharpest angle to that of a piece that it ends on. The
-  directions of the frame's sides are rounded to a hundredth of a degree.
-- Where two bars end on the same piece, on either face, their joints are at least the gap apart.
+- No bar's direction is closer than the sharpest angle to that of a piece that it ends on.
+- If the directions of the frame's sides are whole degrees apart, every joint is whole degrees.
+- Where two bars end on the same piece, on either face, their ends are at least the gap apart along it.
+- Both edges of a bar are at least the gap long. So is every side of a pane, which keeps joints clear
+  of corners, unless it's a whole side of the frame.
+- No cut leaves one pane more than three times the area of the other, except in a pane with more than
+  five sides.
+- The design is made with the sharpest angle and the gap that you gave, and that same design is passed
+  on to be drawn and listed.
+- A run that exits with 0 has no pane larger than you asked for, unless it gives the warning.
 
-Checked on every run: no finished pane has more than five sides, and you're warned of any that's too
-large.
+Those proofs stop at the program's record of the design, which has each piece's direction, each bar's
+corners and supports, and each pane's corners. They don't show that a bar's corners follow its
+direction or touch its supports. They also trust the formulas for a length, an area and a direction.
+A frame side's direction is rounded to a hundredth of a degree, so a joint on it can be up to 0.005
+degrees sharper than listed.
+
+Checked on every run: no finished pane has more than five sides.
 
 Only tested:
-- The geometry. Tests measure generated designs from their coordinates, to see that the records above
-  are true of the wood: ends lie flush, bars and panes fill the frame without overlap, angles and gaps
-  are kept, and joints keep clear of corners.
+- The geometry. Tests measure generated designs from their coordinates, to see that the record is true
+  of the wood: ends lie flush, bars have their width and start at their lower ends, bars and panes fill
+  the frame without overlap, and angles and gaps are kept. Laying the bars again by plain clipping
+  gives the same panes, and shows that each cut was balanced and needed.
+- That rectangles and the regular shapes do have corners of whole degrees.
 - That a bar cut and placed as the list says lies within 0.2 mm of the design, in windows of ordinary
-  size, and that the drawing shows that design.
-- Reading the frame, and that the search finds a balanced design. It's random, so it may miss a cut
-  that exists.
+  size, and that the drawing shows that design, with each name on its own piece.
+- Reading the frame, which is compared with exact arithmetic, and the words and count in the warning.
+- That the search finds a design, and prefers even cuts. It's random, so it may miss a cut that exists.
