@@ -46,6 +46,23 @@ test "a bar is long enough to keep its own two joints apart" {
   expect empty("400x19").consider(0, cut(200, 0, 90)) fails :crowded
 }
 
+test "a joint keeps the gap from all of the slanted cut that ends its bar" {
+  // This bar's right face is its longer one, and reaches 10 mm past the left one at each end.
+  var lattice = empty("400x400")
+  lattice.add_bar(0, cut(100, 100, 135))
+
+  // These meet that face squarely, 20.1, 19.9 and 11 mm from where the left face ends.
+  (x, y) = each((1.0, 0.0), (0.0, 1.0))
+  _ = lattice.consider(1, cut(157.4 * x, 157.4 * y, 45))
+  near = each(157.7, 170.3)
+  expect lattice.consider(1, cut(near * x, near * y, 45)) fails :crowded
+}
+
+test "a slanted bar has the gap between its two cuts, and not just along each edge" {
+  _ = empty("400x21.3").consider(0, cut(200, 0, each(45, 135)))
+  expect empty("400x21.1").consider(0, cut(200, 0, each(45, 135))) fails :crowded
+}
+
 test "cutting a corner off a pentagon would leave six sides" {
   lattice = empty("0,0 400,0 400,300 200,400 0,300")
   expect lattice.consider(0, cut(60, 60, 135)) fails :too_many_sides
