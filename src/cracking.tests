@@ -94,11 +94,31 @@ fn expect_sound_joint(work: Lattice, index: Size, end: End) {
   }
 }
 
+// Walks along a bar past every joint that it's part of: its own two, and those on either face.
+fn expect_clear_wood_between_joints(work: Lattice, index: Size) {
+  var joints: List<End> = [work.bars[index].start, work.bars[index].end]
+  for other in work.bars {
+    joints.append([other.start, other.end].filter(end => end.on.member == :bar(index)))
+  }
+
+  edge = faces(work, :bar(index))[0]
+  stretches = joints
+    .map(joint => {
+      (a, b) = (edge.along(joint.left), edge.along(joint.right))
+      (min(a, b), max(a, b))
+    })
+    .sorted_by(stretch => stretch.0)
+  for i in 1..stretches.size {
+    expect stretches[i].0 - stretches[i - 1].1 >= work.joinery.gap - tolerance
+  }
+}
+
 fn expect_buildable(work: Lattice) {
   expect_pieces_fill_the_frame(work)
   for index, bar in work.bars {
     expect_sound_joint(work, index, bar.start)
     expect_sound_joint(work, index, bar.end)
+    expect_clear_wood_between_joints(work, index)
     sides = faces(work, :bar(index))
     expect sides[0].leftward(sides[1].from).is_near(work.joinery.bar_width, tolerance)
     expect sides.all(side => side.length() >= work.joinery.gap - tolerance)

@@ -35,6 +35,8 @@ pub type Lattice {
   claim every later in 0..@bars.size {
     every earlier in 0..later { keep_apart(@bars[earlier], @bars[later], @joinery.gap) }
   }
+  // A bar's own ends are joints too, so they keep the gap from each other and from those between.
+  claim every bar in @bars { clears_end_cuts(bar, @bars, @joinery.gap) }
   // Nor does a joint crowd a corner of a pane. Only a side that's the frame's, whole, may be short.
   claim every opening in @panes { has_roomy_sides(opening, @window, @joinery.gap) }
   claim every bar in @bars { has_long_edges(bar, @joinery.gap) }
@@ -71,6 +73,21 @@ spec fn leave_gap(a: End, b: End, gap: F64) -> Bool {
     a.high_mark() + gap <= b.low_mark() or b.high_mark() + gap <= a.low_mark()
   } else {
     true
+  }
+}
+
+spec fn clears_end_cuts(bar: Bar, bars: [Bar], gap: F64) -> Bool {
+  bar.body().low + gap <= bar.body().high
+    and is_well_within_body(bar.start, bars, gap)
+    and is_well_within_body(bar.end, bars, gap)
+}
+
+spec fn is_well_within_body(end: End, bars: [Bar], gap: F64) -> Bool {
+  match end.on.member {
+    :frame(_) => true
+    :bar(i) => i < bars.size
+      and bars[i].body().low + gap <= end.low_mark()
+      and end.high_mark() + gap <= bars[i].body().high
   }
 }
 

@@ -197,6 +197,15 @@ pub fn End.middle(self) -> Point { @left.mix(@right, 0.5) }
 // Returns the corners counterclockwise.
 pub fn Bar.corners(self) -> List<Point> { [@start.left, @start.right, @end.right, @end.left] }
 
+// Returns the stretch between the cuts at the bar's two ends, where it has its full width.
+pub fn Bar.body(self) -> Span {
+  along = geometry.direction(@heading)
+  Span {
+    low: max(@start.left.dot(along), @start.right.dot(along)),
+    high: min(@end.left.dot(along), @end.right.dot(along)),
+  }
+}
+
 // Returns the sharper of the two angles between the bar and the face that this end meets.
 pub fn Bar.joint_angle(self, end: End) -> Degrees {
   geometry.angle_between(@heading, end.on.heading)
