@@ -8,6 +8,7 @@
   area than a square of that side.
 - **How near is "crowding"?** It's taken as less than two bar widths of clear wood, unless the user
   gives another gap. Joints on opposite faces of one bar count, since their mortises would meet.
+  So does the whole of the slanted cut at each end of that bar.
 - **What if a pane is too large, and every cut is rejected?** It stays whole, and the user is told.
 
 ## Rules that must always hold

@@ -49,6 +49,8 @@ Proved of every design:
 - No bar's direction is closer than the sharpest angle to that of a piece that it ends on.
 - If the directions of the frame's sides are whole degrees apart, every joint is whole degrees.
 - Where two bars end on the same piece, on either face, their ends are at least the gap apart along it.
+- Along a bar, the cuts at its two ends are at least the gap from each other, and from any bar that
+  ends on it.
 - Both edges of a bar are at least the gap long. So is every side of a pane, which keeps joints clear
   of corners, unless it's a whole side of the frame.
 - No cut leaves one pane more than three times the area of the other, except in a pane with more than

@@ -146,6 +146,7 @@ pub fn Lattice.consider(self, at: Size, cut: Cut) -> Division {
     every earlier in @bars { keep_apart(earlier, result.bar, @joinery.gap) }
   }
 
+  claim if succeeds { clears_end_cuts(result.bar, @bars, @joinery.gap) }
   claim if succeeds {
     has_roomy_sides(result.left, @window, @joinery.gap)
       and has_roomy_sides(result.right, @window, @joinery.gap)
@@ -168,6 +169,7 @@ pub fn Lattice.consider(self, at: Size, cut: Cut) -> Division {
   }
 
   if @crowds_a_joint(bar.start) or @crowds_a_joint(bar.end) { fail Rejection.crowded }
+  if @crowds_an_end_cut(bar) { fail Rejection.crowded }
   division
 }
 
@@ -222,6 +224,19 @@ fn Lattice.crowds_a_joint(self, end: End) -> Bool {
   neighbors.any(i => {
     not (are_clear(@bars[i].start, end, @joinery.gap)
       and are_clear(@bars[i].end, end, @joinery.gap))
+  })
+}
+
+// A slanted cut reaches further into a bar than the corner that it leaves on the longer face.
+fn Lattice.crowds_an_end_cut(self, bar: Bar) -> Bool {
+  gap = @joinery.gap
+  body = bar.body()
+  if not body.low + gap <= body.high { return true }
+
+  not [bar.start, bar.end].all(end => {
+    :bar(i) = end.on.member else return true
+    support = @bars[i].body()
+    support.low + gap <= end.span.low and end.span.high + gap <= support.high
   })
 }
 
