@@ -1,5 +1,6 @@
 #!/bin/sh
-# Designs a window 20 m square, and counts the pieces in the drawing and in the list.
+# Designs a window 20 m square, and counts the pieces in the drawing and in the list. Then refuses a
+# larger one.
 set -eu
 
 count_polygons() { sed -n "/<g id=\"$1\"/,/<\/g>/p" large.svg | grep -c '<polygon'; }
@@ -9,3 +10,10 @@ bars=$(count_polygons bars)
 test "$bars" -gt 20000
 test "$(count_polygons panes)" -eq $((bars + 1))
 test "$(grep -c '^ *[0-9][0-9]*  ' large.txt)" -eq "$bars"
+
+# No bar fits on this rounded corner, and the rest of the window isn't designed to find that out.
+rounded="0,0 40000,0 40000,39990 39998,39996 39994,39999 39990,40000 0,40000"
+code=0
+timeout 20 "$PROGRAM" "$rounded" -o rounded.svg 2> complaint || code=$?
+test "$code" -eq 1
+grep -q 'three to five sides' complaint
