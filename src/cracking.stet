@@ -41,6 +41,11 @@ pub fn design(window: Frame, joinery: Joinery, pane_size: Length, seed: u64) -> 
     work.consider(at, cut) returns division and is_fair(work.panes[at], division)
   }
 
+  // A pane with too many sides may doom the attempt, so no work goes into others while one is left.
+  claim before Lattice.add_bar(work, at, _) {
+    work.panes[at].sides.size > 5 or every opening in work.panes { opening.sides.size <= 5 }
+  }
+
   var rng = random.new(seed), best: Lattice? = none, fewest = Int.max_value(), bars_tried = 0
   for _ in 0..max_attempts {
     attempt = crack(window, joinery, pane_size, edit rng)
