@@ -75,33 +75,59 @@ fn is_too_large(opening: Pane, pane_size: Length) -> Bool { opening.area() > pan
 fn has_too_many_sides(opening: Pane) -> Bool { opening.sides.size > lattice.max_sides }
 
 // Divides panes until each is small enough or has no cut left. It goes a generation at a time, so
-// that the long bars come early in the list.
+// that the long bars come early in the list. It stops early if a pane is left with too many sides.
 fn crack(window: Frame, joinery: Joinery, pane_size: Length, edit rng: Rng) -> Lattice {
   claim identical(result.window, window) and identical(result.joinery, joinery)
   claim if has_whole_corners(window) { has_whole_joints(result) }
 
-  var work = Lattice(window, joinery), waiting = Deque<Size>()
-  waiting.push_back(0)
+  var work = cut_to_few_sides(window, joinery, edit rng)
+  proof joints_are_whole(work)
+  if work.panes.any(opening => has_too_many_sides(opening)) { return work }
+
+  var waiting = Deque<Size>()
+  for at in 0..work.panes.size { waiting.push_back(at) }
   while waiting.pop_front() is some(at) {
-    invariant identical(work.window, window) and identical(work.joinery, joinery)
-    invariant if has_whole_corners(window) { has_whole_bars(work) }
+    invariant is_made_for(work, window, joinery)
+    invariant every opening in work.panes { opening.sides.size <= 5 }
 
-    if not (is_too_large(work.panes[at], pane_size) or has_too_many_sides(work.panes[at])) {
-      continue
+    if is_too_large(work.panes[at], pane_size) and lay_best_cut(edit work, at, edit rng) {
+      waiting.push_back(at)
+      waiting.push_back(work.panes.size - 1)
     }
-
-    cut = best_cut(work, at, edit rng) else continue
-    prove if has_whole_corners(window) { is_whole(cut.heading, window) } by {
-      faces_are_whole(work)
-    }
-
-    work.add_bar(at, cut) catch _ { panic("this cut was just accepted") }
-    waiting.push_back(at)
-    waiting.push_back(work.panes.size - 1)
   }
 
   proof joints_are_whole(work)
   work
+}
+
+// Divides only the panes that have too many sides, until none is left or one is stuck.
+fn cut_to_few_sides(window: Frame, joinery: Joinery, edit rng: Rng) -> Lattice {
+  claim is_made_for(result, window, joinery)
+
+  var work = Lattice(window, joinery)
+  while work.panes.find_last_where(opening => has_too_many_sides(opening)) is some(at) {
+    invariant is_made_for(work, window, joinery)
+
+    if not lay_best_cut(edit work, at, edit rng) { break }
+  }
+
+  work
+}
+
+// Returns false if no cut was found.
+fn lay_best_cut(edit work: Lattice, at: Size, edit rng: Rng) -> Bool {
+  claim identical(work.window, old work.window) and identical(work.joinery, old work.joinery)
+  claim if has_whole_corners(work.window) and has_whole_bars(old work) { has_whole_bars(work) }
+
+  cut = best_cut(work, at, edit rng) else return false
+  prove if has_whole_corners(work.window) and has_whole_bars(work) {
+    is_whole(cut.heading, work.window)
+  } by {
+    faces_are_whole(work)
+  }
+
+  work.add_bar(at, cut) catch _ { panic("this cut was just accepted") }
+  true
 }
 
 fn best_cut(work: Lattice, at: Size, edit rng: Rng) -> Cut? {
@@ -210,6 +236,13 @@ spec fn has_whole_corners(window: Frame) -> Bool {
 
 spec fn has_whole_bars(work: Lattice) -> Bool {
   every bar in work.bars { is_whole(bar.heading, work.window) }
+}
+
+// The lattice has this frame and this joinery, and keeps to whole degrees if the frame does.
+spec fn is_made_for(work: Lattice, window: Frame, joinery: Joinery) -> Bool {
+  identical(work.window, window)
+    and identical(work.joinery, joinery)
+    and if has_whole_corners(window) { has_whole_bars(work) }
 }
 
 spec fn has_whole_joints(work: Lattice) -> Bool {
