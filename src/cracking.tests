@@ -246,11 +246,11 @@ test "a frame that's already small enough gets no bars" {
   expect cracked("100x100", usual, 100.0, 1).bars.is_empty()
 }
 
-// Returns a frame that's close to a circle 900 mm across.
-fn round_frame(sides: Size) -> Frame {
+// Returns a frame that's close to a circle.
+fn round_frame(sides: Size, radius: F64 = 450.0) -> Frame {
   Frame(List.filled_by(sides, i => {
     angle = 2.0 * pi * F64(i) / F64(sides)
-    geometry.point(angle.cos(), angle.sin()) * 450.0
+    geometry.point(angle.cos(), angle.sin()) * radius
   }))
 }
 
@@ -258,6 +258,13 @@ test "a frame with many sides ends with three to five in each pane, however larg
   work = design(round_frame(each(6, 7, 12, 24, 32)), usual, each(130.0, 5000.0), u64(each(1..4)))
   expect_buildable(work)
   expect work.panes.all(opening => 3 <= opening.sides.size <= 5)
+}
+
+test "a round window that has a design gets one from every seed" {
+  window = round_frame(60, 600.0)
+  for seed in 1..=30 {
+    expect design(window, usual, 130.0, u64(seed)).bars.size >= 55
+  }
 }
 
 test "a frame whose sides are too short to take a joint is refused" {
