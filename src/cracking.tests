@@ -267,6 +267,28 @@ test "a round window that has a design gets one from every seed" {
   }
 }
 
+type SideCount = Int where 6 <= it <= 300
+
+// A square joint needs 50 mm of a side: the usual bar, and a gap on each hand. These have some to
+// spare, since the search is random and may miss a design that only just fits.
+type SideLength = Int where 60 <= it <= 120
+
+test "any regular frame with room for a joint on each side gets a design" (
+  sides: SideCount,
+  length: SideLength,
+  seed: u64,
+) {
+  set_time_limit(120s)
+  radius = F64(length) / 2.0 / (pi / F64(sides)).sin()
+  work = design(round_frame(sides, radius), usual, geometry.longest_length, seed)
+  expect work.panes.all(opening => 3 <= opening.sides.size <= 5)
+  expect_buildable(work)
+}
+
+test "a frame gets a design even if the most balanced cuts all lead to a stuck pane" {
+  expect_buildable(design(round_frame(18, 180.0), usual, 130.0, u64(each(1..=5))))
+}
+
 test "a frame whose sides are too short to take a joint is refused" {
   expect design(round_frame(100), usual, 130.0, 1) fails TooManySides {}
 }
