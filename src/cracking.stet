@@ -18,6 +18,10 @@ const regular_within = 20.0
 
 const max_attempts = 40
 
+// Within an attempt, these limit the tries to free a pane that's stuck with too many sides.
+const max_setbacks = 20
+const max_cuts_taken_back = 32
+
 // A large lattice with a stuck pane would have others next time, so it isn't worth starting again.
 const bars_worth_retrying = 2_000
 
@@ -90,7 +94,8 @@ fn crack(window: Frame, joinery: Joinery, pane_size: Length, edit rng: Rng) -> L
     invariant is_made_for(work, window, joinery)
     invariant every opening in work.panes { opening.sides.size <= 5 }
 
-    if is_too_large(work.panes[at], pane_size) and lay_best_cut(edit work, at, edit rng) {
+    if is_too_large(work.panes[at], pane_size)
+        and lay_best_cut(edit work, at, candidates_compared, edit rng) {
       waiting.push_back(at)
       waiting.push_back(work.panes.size - 1)
     }
@@ -100,26 +105,46 @@ fn crack(window: Frame, joinery: Joinery, pane_size: Length, edit rng: Rng) -> L
   work
 }
 
-// Divides only the panes that have too many sides, until none is left or one is stuck.
+// Divides only the panes that have too many sides, until none is left or it gives up. It finishes
+// one part before the next, so the cuts to blame for a stuck pane tend to be the latest.
 fn cut_to_few_sides(window: Frame, joinery: Joinery, edit rng: Rng) -> Lattice {
   claim is_made_for(result, window, joinery)
 
-  var work = Lattice(window, joinery)
+  var work = Lattice(window, joinery), history = List<Lattice>(), most_bars = 0, setbacks = 0
   while work.panes.find_last_where(opening => has_too_many_sides(opening)) is some(at) {
     invariant is_made_for(work, window, joinery)
+    invariant every earlier in history { is_made_for(earlier, window, joinery) }
 
-    if not lay_best_cut(edit work, at, edit rng) { break }
+    // The best of many candidates is much the same each time, so a retry compares fewer.
+    candidates = candidates_compared.ceil_div(setbacks + 1)
+    previous = copy work
+    if lay_best_cut(edit work, at, candidates, edit rng) {
+      history.push(previous)
+      if history.size > max_cuts_taken_back { _ = history.remove(0) }
+      if work.bars.size > most_bars {
+        most_bars = work.bars.size
+        setbacks = 0
+      }
+    } else {
+      setbacks += 1
+      if history.is_empty() or setbacks > max_setbacks { break }
+
+      // It goes further back each time that it's stuck without having got further on.
+      back_to = history.size - 1 - rng.below(min(setbacks, history.size))
+      work = history[back_to]
+      history.truncate(back_to)
+    }
   }
 
   work
 }
 
 // Returns false if no cut was found.
-fn lay_best_cut(edit work: Lattice, at: Size, edit rng: Rng) -> Bool {
+fn lay_best_cut(edit work: Lattice, at: Size, candidates: Int, edit rng: Rng) -> Bool {
   claim identical(work.window, old work.window) and identical(work.joinery, old work.joinery)
   claim if has_whole_corners(work.window) and has_whole_bars(old work) { has_whole_bars(work) }
 
-  cut = best_cut(work, at, edit rng) else return false
+  cut = best_cut(work, at, candidates, edit rng) else return false
   prove if has_whole_corners(work.window) and has_whole_bars(work) {
     is_whole(cut.heading, work.window)
   } by {
@@ -130,7 +155,7 @@ fn lay_best_cut(edit work: Lattice, at: Size, edit rng: Rng) -> Bool {
   true
 }
 
-fn best_cut(work: Lattice, at: Size, edit rng: Rng) -> Cut? {
+fn best_cut(work: Lattice, at: Size, candidates: Int, edit rng: Rng) -> Cut? {
   claim if result is some(cut) {
     work.consider(at, cut) returns division and is_fair(work.panes[at], division)
   }
@@ -157,7 +182,7 @@ fn best_cut(work: Lattice, at: Size, edit rng: Rng) -> Cut? {
     }
 
     compared += 1
-    if compared == candidates_compared { break }
+    if compared == candidates { break }
   }
 
   best
@@ -168,7 +193,9 @@ fn propose(whole: Pane, sharpest: Degrees, stray: F64, edit rng: Rng) -> Cut {
   claim is_whole_degrees_from_a_side(result, whole)
 
   side = whole.sides[rng.below(whole.sides.size)]
-  least = sharpest.to_int(:ceiling)
+
+  // Among many sides, the bar seldom ends on this one, and may have to run almost parallel to it.
+  least = if has_too_many_sides(whole) { 0 } else { sharpest.to_int(:ceiling) }
   heading = geometry.heading(Degrees(rng.between(least, 180 - least)) + side.face.heading)
   toward = whole.sides[rng.below(whole.sides.size)].start
   Cut { through: geometry.centroid(whole.corners()).mix(toward, stray * rng.float()), heading }

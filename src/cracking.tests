@@ -289,6 +289,10 @@ test "a frame gets a design even if the most balanced cuts all lead to a stuck p
   expect_buildable(design(round_frame(18, 180.0), usual, 130.0, u64(each(1..=5))))
 }
 
+test "a frame gets a design even if its first bar has to be almost parallel to a side" {
+  expect_buildable(design(round_frame(179, 1710.0), usual, geometry.longest_length, 0))
+}
+
 test "a frame whose sides are too short to take a joint is refused" {
   expect design(round_frame(100), usual, 130.0, 1) fails TooManySides {}
 }

@@ -31,7 +31,7 @@ Options is cli.Cli {
   seed as "-s --seed N"
 }
 
-const advice = "Try narrower bars, a smaller --gap or a lower --sharpest."
+const advice = "Try narrower bars, a smaller --gap, a lower --sharpest or another --seed."
 
 fn report(exit_code: u8, message: Str) -> u8 {
   io.report(exit_code, "ice-lattice: {system.unquoted_line(message)}")
