@@ -318,6 +318,12 @@ test "if every attempt leaves panes stuck, the one with the fewest is kept" {
   expect count_too_large(design(window, joinery, 60.0, seed), 60.0) == stuck.min()
 }
 
+test "one huge pane isn't preferred to a few that are a little too large" {
+  gable = frame.parse("0,0 500,0 500,400 250,600 0,400")
+  work = design(gable, Joinery { ..usual, sharpest: 76 }, 70.0, u64(each(1..=6)))
+  expect work.panes.all(opening => opening.area() < 140.0 * 140.0)
+}
+
 test "a pane with no cut stays whole, and is counted" {
   // Any bar across a corner of 60 degrees has an end of 60 degrees or less.
   work = design(frame.parse("triangle:800"), Joinery { ..usual, sharpest: 61 }, 130.0, 1)
