@@ -306,16 +306,26 @@ test "starting again frees a pane that was stuck" {
   }
 }
 
-test "if every attempt leaves panes stuck, the one with the fewest is kept" {
-  (window, joinery) = (frame.parse("300x400"), Joinery { bar_width: 12.0, sharpest: 50, gap: 24.0 })
-  seed = u64(each(1..4))
-  var rng = random.new(seed), stuck = List<Int>()
-  for _ in 0..max_attempts {
-    stuck.push(count_too_large(crack(window, joinery, 60.0, edit rng), 60.0))
-  }
+fn largest_pane(work: Lattice) -> F64 {
+  work.panes.map(opening => opening.area()).sorted_by(area => -area)[0]
+}
 
-  expect not stuck.has(0)
-  expect count_too_large(design(window, joinery, 60.0, seed), 60.0) == stuck.min()
+type SteepAngle = Int where 50 <= it <= 80
+
+test "if every attempt leaves panes stuck, none has a smaller largest pane than the one kept" (
+  sharpest: SteepAngle,
+  seed: u64,
+) {
+  set_time_limit(120s)
+  window = frame.parse(each("200x250", "0,0 200,0 200,150 100,230 0,150"))
+  joinery = Joinery { ..usual, sharpest: Degrees(sharpest) }
+  kept = design(window, joinery, 30.0, seed)
+  var rng = random.new(seed)
+  for _ in 0..max_attempts {
+    attempt = crack(window, joinery, 30.0, edit rng)
+    expect count_too_large(attempt, 30.0) > 0
+    expect largest_pane(kept) <= largest_pane(attempt)
+  }
 }
 
 test "one huge pane isn't preferred to a few that are a little too large" {
