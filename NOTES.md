@@ -31,5 +31,6 @@
 - No cut leaves one pane more than three times the area of the other, except in a pane with more than
   five sides, which is divided however small it is.
 - In a rectangle or a regular frame, every joint is a whole number of degrees.
+- If no attempt makes every pane small enough, the one whose largest pane is smallest is kept.
 - The same options give the same design.
 - The frame is drawn two and a half bars wide, for show. Only its opening is to scale.

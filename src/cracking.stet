@@ -29,7 +29,7 @@ const bars_worth_retrying = 2_000
 pub data TooManySides {}
 
 // Early cuts can leave a pane with no cut at all, so this starts again if one is stuck. It returns
-// the attempt with the fewest panes that are too large.
+// the attempt whose largest pane is smallest. A count of stuck panes would favor one huge one.
 pub fn design(window: Frame, joinery: Joinery, pane_size: Length, seed: u64) -> Lattice {
   claim if succeeds {
     every opening in result.panes { 3 <= opening.sides.size <= 5 }
@@ -50,19 +50,19 @@ pub fn design(window: Frame, joinery: Joinery, pane_size: Length, seed: u64) -> 
     work.panes[at].sides.size > 5 or every opening in work.panes { opening.sides.size <= 5 }
   }
 
-  var rng = random.new(seed), best: Lattice? = none, fewest = Int.max_value(), bars_tried = 0
+  var rng = random.new(seed), best: Lattice? = none, least_area = F64.infinity(), bars_tried = 0
   for _ in 0..max_attempts {
     attempt = crack(window, joinery, pane_size, edit rng)
     if attempt.panes.any(opening => has_too_many_sides(opening)) { continue }
 
     bars_tried += attempt.bars.size
-    too_large = count_too_large(attempt, pane_size)
-    if too_large < fewest {
+    area = largest_area(attempt)
+    if area < least_area {
       best = attempt
-      fewest = too_large
+      least_area = area
     }
 
-    if fewest == 0 or bars_tried > bars_worth_retrying { break }
+    if least_area <= pane_size * pane_size or bars_tried > bars_worth_retrying { break }
   }
 
   best else fail TooManySides {}
@@ -72,6 +72,12 @@ pub fn count_too_large(work: Lattice, pane_size: Length) -> Int {
   claim (result == 0) == every opening in work.panes { not opening.area() > pane_size * pane_size }
 
   work.panes.count(opening => is_too_large(opening, pane_size))
+}
+
+fn largest_area(work: Lattice) -> F64 {
+  var largest = 0.0
+  for opening in work.panes { largest = max(largest, opening.area()) }
+  largest
 }
 
 fn is_too_large(opening: Pane, pane_size: Length) -> Bool { opening.area() > pane_size * pane_size }

@@ -317,7 +317,7 @@ test "if every attempt leaves panes stuck, none has a smaller largest pane than 
   seed: u64,
 ) {
   set_time_limit(120s)
-  window = frame.parse(each("200x250", "0,0 200,0 200,150 100,230 0,150"))
+  window = frame.parse(each("100x130", "0,0 110,0 110,90 55,130 0,90"))
   joinery = Joinery { ..usual, sharpest: Degrees(sharpest) }
   kept = design(window, joinery, 30.0, seed)
   var rng = random.new(seed)
