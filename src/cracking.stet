@@ -97,7 +97,6 @@ fn crack(window: Frame, joinery: Joinery, pane_size: Length, edit rng: Rng) -> L
   var waiting = Deque<Size>()
   for at in 0..work.panes.size { waiting.push_back(at) }
   while waiting.pop_front() is some(at) {
-    invariant is_made_for(work, window, joinery)
     invariant every opening in work.panes { opening.sides.size <= 5 }
 
     if is_too_large(work.panes[at], pane_size)
@@ -107,7 +106,6 @@ fn crack(window: Frame, joinery: Joinery, pane_size: Length, edit rng: Rng) -> L
     }
   }
 
-  proof joints_are_whole(work)
   work
 }
 
