@@ -4,12 +4,18 @@
 - **What about a frame with seven sides or more?** A bar adds four sides in all, so no bar can divide
   such a frame into two panes of three to five sides. The spec allows any convex frame, so the first
   cuts only have to leave fewer sides on each hand. Every finished pane has three to five.
+- **Should a rounded corner count as one side?** It doesn't. So a frame of over five sides is refused
+  if three sides in a row are too short for a joint, as they are in a finely drawn curve.
 - **What is a "pane size"?** It's taken as a length: a pane is divided while its opening has more
   area than a square of that side.
 - **How near is "crowding"?** It's taken as less than two bar widths of clear wood, unless the user
   gives another gap. Joints on opposite faces of one bar count, since their mortises would meet.
   So does the whole of the slanted cut at each end of that bar.
 - **What if a pane is too large, and every cut is rejected?** It stays whole, and the user is told.
+  The search tries 2,000 random cuts, so some such panes do have a cut. A full search would be slower.
+- **May a joint on an irregular frame be 0.005 degrees sharper than the limit?** It may, since angles
+  are kept to the hundredth that the list prints. Otherwise a tilted frame could lose the joints that
+  are just at the limit, and with a limit of 90 degrees that's all of them.
 
 ## Rules that must always hold
 1. I can build it in the order of the list: each bar ends on the frame or on earlier bars.

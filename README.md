@@ -36,9 +36,12 @@ Lengths are in millimetres. The frame is its clear opening, given as width by he
 | `--no-labels` | leave the numbers and dots out of the drawing | |
 
 If no cut is found for a pane that's too large, it stays whole, and you get the design with a warning.
-The exit code is 1 if a pane can't be brought down to five sides, 2 for a bad option, and 3 if output
-can't be written. A design of 30,000 bars takes about a second, and one of 700,000 takes half a minute
-and 1.1 GB.
+The exit code is 1 if no way is found to bring every pane down to five sides, 2 for a bad option, and 3
+if output can't be written. A design of 30,000 bars takes about a second, and one of 700,000 takes half
+a minute and 1.1 GB.
+
+A bar can only end on a side that has room for its width and two gaps, which is 50 mm by default. So
+give a curve as sides that are somewhat longer than that.
 
 ## What's proved, and what's tested
 Proved of every design:
@@ -61,9 +64,9 @@ Proved of every design:
 
 Those proofs stop at the program's record of the design, which has each piece's direction, each bar's
 corners and supports, and each pane's corners. They don't show that a bar's corners follow its
-direction or touch its supports. They also trust the formulas for a length, an area and a direction.
-A frame side's direction is rounded to a hundredth of a degree, so a joint on it can be up to 0.005
-degrees sharper than listed.
+direction or touch its supports. They also trust the formulas for a length, an area, a direction and
+a place along a piece. A frame side's direction is rounded to a hundredth of a degree, so a joint on it
+can be up to 0.005 degrees sharper than listed, and than your limit.
 
 Checked on every run: no finished pane has more than five sides.
 
@@ -76,4 +79,5 @@ Only tested:
 - That a bar cut and placed as the list says lies within 0.2 mm of the design, in windows of ordinary
   size, and that the drawing shows that design, with each name on its own piece.
 - Reading the frame, which is compared with exact arithmetic, and the words and count in the warning.
-- That the search finds a design, and prefers even cuts. It's random, so it may miss a cut that exists.
+- That the search finds a design, prefers even cuts, and keeps its best attempt. It's random, so it may
+  miss a cut that exists, and another seed may do better.
