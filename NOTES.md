@@ -1,21 +1,10 @@
 # Notes
 
 ## Open questions about the spec
-- **What about a frame with seven sides or more?** A bar adds four sides in all, so no bar can divide
-  such a frame into two panes of three to five sides. The spec allows any convex frame, so the first
-  cuts only have to leave fewer sides on each hand. Every finished pane has three to five.
-- **Should a rounded corner count as one side?** It doesn't. So a frame of over five sides is refused
-  if three sides in a row are too short for a joint, as they are in a finely drawn curve.
-- **What is a "pane size"?** It's taken as a length: a pane is divided while its opening has more
-  area than a square of that side.
-- **How near is "crowding"?** It's taken as less than two bar widths of clear wood, unless the user
-  gives another gap. Joints on opposite faces of one bar count, since their mortises would meet.
-  So does the whole of the slanted cut at each end of that bar.
-- **What if a pane is too large, and every cut is rejected?** It stays whole, and the user is told.
-  The search tries 2,000 random cuts, so some such panes do have a cut. A full search would be slower.
-- **May a joint on an irregular frame be 0.005 degrees sharper than the limit?** It may, since angles
-  are kept to the hundredth that the list prints. Otherwise a tilted frame could lose the joints that
-  are just at the limit, and with a limit of 90 degrees that's all of them.
+- **Should `--housing` keep a seed's lattice whenever that lattice has room for the housings?** It may
+  not. A cut with no room is rejected like any other, so another candidate is drawn in its place, and
+  that changes the later cuts even if it would have lost. Only rule 10 promises the same lattice. The
+  alternative is to design without housings first, and to keep that design if it has room.
 
 ## Rules that must always hold
 1. I can build it in the order of the list: each bar ends on the frame or on earlier bars.
@@ -25,8 +14,24 @@
 5. No joint crowds another.
 6. Bars that I cut as the list says fit, without gaps or overlaps, and make the lattice in the drawing.
 7. No pane is larger than I asked for, unless I'm told so.
+8. Every housing has at least half the gap of sound wood on each side of it.
+9. Each end of each bar has exactly one housing, and pieces cut and marked as the two lists say fit
+   together and make the lattice in the drawing.
+10. With the default gap and sharpest angle, and a depth of up to a third of the bar's width, the
+    lattice is the same as without `--housing`.
 
 ## Other rules
+- No bar can divide a frame of seven sides or more into two panes of three to five, so the first cuts
+  only have to leave fewer sides on each hand. Every finished pane has three to five.
+- A rounded corner doesn't count as one side. So a frame of over five sides is refused if three sides
+  in a row are too short for a joint, as they are in a finely drawn curve.
+- A pane size is a length: a pane is divided while it has more area than a square of that side.
+- Crowding is less than the gap of clear wood where joints meet the faces. Joints on opposite faces of
+  one bar count, and so does the whole slanted line where that bar meets its support at each end.
+- A pane that's too large stays whole, with a warning, if 2,000 random cuts are all rejected. Some
+  such panes do have a cut.
+- A joint on an irregular frame may be 0.005 degrees sharper than the limit, since angles are kept to
+  the hundredth that the list prints.
 - Sizes are from 0.1 mm, which is the list's precision, to 1 km, which keeps rounding far below that.
   The number of bars has no limit.
 - A frame's corners may run either way around. F1 starts at the first, and the sides are numbered
@@ -40,3 +45,14 @@
 - If no attempt makes every pane small enough, the one whose largest pane is smallest is kept.
 - The same options give the same design.
 - The frame is drawn two and a half bars wide, for show. Only its opening is to scale.
+- Sending the list and the drawing to one file isn't refused.
+- A housing is from 0.1 mm to half the bar's width deep, square to its face. The bar runs on along its
+  own line to that depth, and its end stays parallel to the face. Length and the total include both
+  housed ends. At, Angle and Tip don't depend on the depth.
+- Sound wood is measured along the piece, from the whole of a housing, mouth to floor, to the whole of
+  any other on either face, to a frame side's corners, and to the whole slanted line where a bar enters
+  its own support. A cut that leaves less than half the gap is rejected.
+- The list of housings has the frame's sides and then the bars, each by number, and a piece's rows go
+  by From. A side is measured from its starting corner, and a bar from the very tip of its start as
+  it's cut. A housing whose angle is listed as 90 has no lean.
+- The drawing shows each bar as it's cut, with its housed ends over its supports and under the labels.
