@@ -8,6 +8,9 @@ pub type Member = frame(Size) | bar(Size)
 // A hand of a member, looking from its start to its end.
 pub type Hand = left | right
 
+// One of a member's two ends, or the direction toward it.
+pub type Way = start | end
+
 // The face of a member that borders a pane.
 pub data Face { member: Member, hand: Hand, heading: Heading }
 
@@ -193,6 +196,16 @@ fn Pane.part(self, first: Size, start: Point, last: Size, edge: Side) -> Pane {
 }
 
 pub fn End.middle(self) -> Point { @left.mix(@right, 0.5) }
+
+pub fn Bar.end_at(self, way: Way) -> End {
+  if way == :start { @start } else { @end }
+}
+
+// Returns the unit vector that points along the bar and out through this end.
+pub fn Bar.outward(self, way: Way) -> Point {
+  forward = geometry.direction(@heading)
+  if way == :start { -forward } else { forward }
+}
 
 // Returns the corners counterclockwise.
 pub fn Bar.corners(self) -> List<Point> { [@start.left, @start.right, @end.right, @end.left] }

@@ -1,0 +1,30 @@
+// The slot across a support that one end of a bar is let into.
+import ./geometry { Length, Point }
+import ./pane { Bar, End, Span, Way }
+
+// The mouth is where the bar meets the face. `wall` leads from a corner of it to the floor.
+pub data Housing { mouth: End, wall: Point }
+
+// The walls follow the bar's own line until they're `depth` below the face.
+pub fn Housing.new(bar: Bar, way: Way, depth: Length) -> Housing {
+  mouth = bar.end_at(way)
+  outward = bar.outward(way)
+
+  // This takes the face from the mouth's corners, since a frame side's heading is rounded.
+  sine = (mouth.left - mouth.right).normalize_or_zero().cross(outward).abs()
+  Housing { mouth, wall: outward * (depth / sine) }
+}
+
+// Returns the stretch that the whole housing takes up, mouth to floor, in the direction `along`.
+pub fn Housing.span(self, along: Point) -> Span {
+  (left, right, lean) = (@mouth.left.dot(along), @mouth.right.dot(along), @wall.dot(along))
+  (low, high) = (min(left, right), max(left, right))
+  Span { low: min(low, low + lean), high: max(high, high + lean) }
+}
+
+// Returns a bar's corners as it's cut, in the order of `Bar.corners`. With no depth, it's butted.
+pub fn corners_as_cut(bar: Bar, depth: Length?) -> List<Point> {
+  sunk = depth else return bar.corners()
+  (back, on) = (Housing(bar, :start, sunk).wall, Housing(bar, :end, sunk).wall)
+  [bar.start.left + back, bar.start.right + back, bar.end.right + on, bar.end.left + on]
+}
