@@ -192,6 +192,118 @@ test "any lattice can be built, and its cuts are balanced and needed" (
   expect_fair_cuts(work, F64(pane_size))
 }
 
+// Returns the four corners of a housing, by following the bar's two edges down below the face.
+fn housing_corners(work: Lattice, index: Size, end: End, depth: F64) -> List<Point> {
+  edge = faces(work, :bar(index))[0]
+  face = faces(work, end.on.member)[0]
+  middle = edge.from.mix(edge.to, 0.5)
+  run = (edge.to - edge.from) * (depth / (face.leftward(edge.to) - face.leftward(edge.from)).abs())
+  wall = if edge.along(end.right) > edge.along(middle) { run } else { -run }
+  [end.left, end.right, end.left + wall, end.right + wall]
+}
+
+// Returns the least wood beside any housing, if the lattice had them this deep. It walks along each
+// piece from one end, past every housing on either face, to the other end.
+fn least_sound_wood(work: Lattice, depth: F64) -> F64 {
+  var slots = Map<Member, List<List<Point>>>(), least = F64.infinity()
+  for index, bar in work.bars {
+    for end in [bar.start, bar.end] {
+      slots.get_or_insert(end.on.member, []).push(housing_corners(work, index, end, depth))
+    }
+  }
+
+  for member, housings in slots {
+    edge = faces(work, member)[0]
+    ends: List<List<Point>> = match member {
+      :frame(_) => [[edge.from], [edge.to]]
+      :bar(i) => [work.bars[i].start, work.bars[i].end].map(end => [end.left, end.right])
+    }
+
+    marks = (ends[..1] + housings.sorted_by(corners => edge.along(corners[0])) + ends[1..]).map(
+      corners => corners.map(p => edge.along(p)).sorted_by(mark => mark)
+    )
+    for i in 1..marks.size {
+      least = min(least, marks[i][0] - marks[i - 1][marks[i - 1].size - 1])
+    }
+  }
+
+  least
+}
+
+type Percent = Int where 0 <= it <= 100
+
+// Housings only run short of room where the gap is small or the joints are sharp.
+type SmallGap = Int where 1 <= it <= 12
+
+fn depth_up_to(deepest: F64, percent: Percent) -> Length {
+  max(deepest * F64(percent) / 100.0, geometry.shortest_length)
+}
+
+test "any housed lattice can be built, with half the gap of sound wood beside each housing" (
+  shape: Shape,
+  bar_width: BarWidth,
+  sharpest: JointAngle,
+  gap: Gap,
+  percent: Percent,
+  pane_size: PaneSize,
+  seed: u64,
+) {
+  set_time_limit(120s)
+  depth = depth_up_to(F64(bar_width) / 2.0, percent)
+  joinery = Joinery { bar_width: F64(bar_width), sharpest, gap: F64(gap), housing: depth }
+  work = cracked(shape.text, joinery, F64(pane_size), seed)
+  expect_buildable(work)
+  expect least_sound_wood(work, depth) >= joinery.gap / 2.0 - tolerance
+}
+
+test "housings reject just the cuts that would leave too little wood" (
+  shape: Shape,
+  gap: SmallGap,
+  seed: u64,
+) {
+  set_time_limit(120s)
+  joinery = Joinery { bar_width: 20.0, sharpest: 10, gap: F64(gap) }
+  var butted = Lattice(frame.parse(shape.text), joinery), rng = random.new(seed)
+  var housed = Lattice(butted.window, Joinery { ..joinery, housing: 10.0 })
+  for _ in 0..100 {
+    at = rng.below(butted.panes.size)
+    cut = propose(butted.panes[at], joinery.sharpest, 1.0, edit rng)
+    var tried = copy butted
+    tried.add_bar(at, cut) catch _ { continue }
+    spare = least_sound_wood(tried, 10.0) - joinery.gap / 2.0
+    housed.add_bar(at, cut) catch e {
+      expect e == :no_room_for_housing and spare < tolerance
+      continue
+    }
+
+    expect spare > -tolerance
+    butted = tried
+  }
+}
+
+test "a lattice that has no room for its housings gives way to another" {
+  window = frame.parse("600x900")
+  joinery = Joinery { bar_width: 10.0, sharpest: 25, gap: 5.0 }
+  expect least_sound_wood(design(window, joinery, 130.0, 4), 5.0) < 2.5
+  housed = design(window, Joinery { ..joinery, housing: 5.0 }, 130.0, 4)
+  expect least_sound_wood(housed, 5.0) >= 2.5
+  expect count_too_large(housed, 130.0) == 0
+}
+
+test "with the default gap and angle, housings of up to a third of the width change no cut" (
+  shape: Shape,
+  bar_width: BarWidth,
+  percent: Percent,
+  seed: u64,
+) {
+  set_time_limit(120s)
+  width = F64(bar_width)
+  joinery = Joinery { bar_width: width, sharpest: 35, gap: 2.0 * width }
+  depth = depth_up_to(width / 3.0, each(percent, 100))
+  expect cracked(shape.text, Joinery { ..joinery, housing: depth }, 130.0, seed).bars
+    == cracked(shape.text, joinery, 130.0, seed).bars
+}
+
 test "where few cuts fit, a pane stays whole sooner than take a lopsided one" {
   joinery = Joinery { bar_width: 12.0, sharpest: each(35, 50), gap: 24.0 }
   work = cracked(each("600x900", "triangle:800"), joinery, 70.0, u64(each(1..4)))

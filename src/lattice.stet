@@ -1,16 +1,18 @@
 // A frame with some bars in it. Bars are only added here, so this is where the rules are kept.
 import ./frame { Frame }
 import ./geometry { Degrees, Length, Point }
-import ./pane { Bar, Cut, Division, End, Face, Member, Pane, Side }
+import ./housing { Housing }
+import ./pane { Bar, Cut, Division, End, Face, Member, Pane, Side, Span, Way }
 
 pub const max_sides = 5
 
 pub type JointAngle = Degrees where 0 < it <= 90, "has to be more than 0 and at most 90 degrees"
 
 // What the woodworker can build. `gap` is the least clear wood between one joint and the next.
-pub data Joinery { bar_width: Length, sharpest: JointAngle, gap: F64 }
+// `housing` is how deep each end is let into its support, or none if the ends are butted.
+pub data Joinery { bar_width: Length, sharpest: JointAngle, gap: F64, housing: Length? = none }
 
-pub type Rejection = misses | too_many_sides | too_sharp | crowded
+pub type Rejection = misses | too_many_sides | too_sharp | crowded | no_room_for_housing
 
 pub type Lattice {
   pub readonly window: Frame,
@@ -170,6 +172,11 @@ pub fn Lattice.consider(self, at: Size, cut: Cut) -> Division {
 
   if @crowds_a_joint(bar.start) or @crowds_a_joint(bar.end) { fail Rejection.crowded }
   if @crowds_an_end_cut(bar) { fail Rejection.crowded }
+  if @joinery.housing is some(depth)
+      and not (@can_house(bar, :start, depth) and @can_house(bar, :end, depth)) {
+    fail Rejection.no_room_for_housing
+  }
+
   division
 }
 
@@ -238,6 +245,36 @@ fn Lattice.crowds_an_end_cut(self, bar: Bar) -> Bool {
     support = @bars[i].body()
     support.low + gap <= end.span.low and end.span.high + gap <= support.high
   })
+}
+
+// Housings lean, so inside the wood they can come closer than their mouths do. Half the gap has to
+// be left on each side of the whole housing.
+fn Lattice.can_house(self, bar: Bar, way: Way, depth: Length) -> Bool {
+  sound = @joinery.gap / 2.0
+  on = bar.end_at(way).on
+  along = on.forward(@window)
+  span = Housing(bar, way, depth).span(along)
+  room = @room_for_housings(on.member, along)
+  if not (room.low + sound <= span.low and span.high + sound <= room.high) { return false }
+
+  neighbors = @bars_ending_on.get(on.member) else return true
+  neighbors.all(i => [Way.start, :end].all(other_way => {
+    if @bars[i].end_at(other_way).on.member != on.member { return true }
+    other = Housing(@bars[i], other_way, depth).span(along)
+    other.high + sound <= span.low or span.high + sound <= other.low
+  }))
+}
+
+// Returns the stretch between a side's corners, or between where a bar enters its two supports.
+fn Lattice.room_for_housings(self, member: Member, along: Point) -> Span {
+  corners = @window.corners
+  match member {
+    :frame(i) => Span {
+      low: corners[i].dot(along),
+      high: corners[(i + 1) % corners.size].dot(along),
+    }
+    :bar(i) => @bars[i].body()
+  }
 }
 
 fn are_clear(a: End, b: End, gap: F64) -> Bool {

@@ -74,3 +74,53 @@ test "an octagon is divided into panes with fewer sides" {
   lattice.add_bar(0, cut(0, 0, 0))
   expect lattice.panes.map(each_pane => each_pane.sides.size) == [6, 6]
 }
+
+// At 45 degrees, each of these housings leans 5 mm, and has to leave 2 mm of sound wood.
+fn housed(shape: Str) -> Lattice {
+  Lattice(frame.parse(shape), Joinery { bar_width: 10.0, sharpest: 40, gap: 4.0, housing: 5.0 })
+}
+
+test "a housing's floor keeps half the gap from a corner of the frame" {
+  // The mouth reaches 7.07 mm from the bar's centre line, so the limit is 14.07.
+  lattice = housed("400x100")
+  (corner, inward, heading) = each(
+    (point(0, 0), 1.0, Heading(45)),
+    (point(400, 0), -1.0, Heading(135)),
+    (point(0, 100), 1.0, Heading(135)),
+    (point(400, 100), -1.0, Heading(45)),
+  )
+  _ = lattice.consider(0, cut(corner.x + 14.1 * inward, corner.y, heading))
+  expect lattice.consider(
+    0,
+    cut(corner.x + 14.0 * inward, corner.y, heading),
+  ) fails :no_room_for_housing
+}
+
+test "two housings that lean together keep half the gap between their floors" {
+  var lattice = housed("400x100")
+  lattice.add_bar(0, cut(200, 0, 135))
+  _ = lattice.consider(1, cut(226.2, 0, 45))
+  expect lattice.consider(1, cut(226.1, 0, 45)) fails :no_room_for_housing
+}
+
+test "a housing keeps half the gap from one in the other face, whichever is cut first" {
+  // The first one leans up, and the second leans down.
+  var lattice = housed("400x800")
+  lattice.add_bar(0, cut(200, 0, 90))
+  var other_order = copy lattice
+  lattice.add_bar(0, cut(195, 400, 45))
+  _ = lattice.consider(1, cut(205, 426.2, 45))
+  expect lattice.consider(1, cut(205, 426.1, 45)) fails :no_room_for_housing
+
+  other_order.add_bar(1, cut(205, 400, 45))
+  _ = other_order.consider(0, cut(195, 373.8, 45))
+  expect other_order.consider(0, cut(195, 373.9, 45)) fails :no_room_for_housing
+}
+
+test "a housing keeps half the gap from the line where its bar enters a support" {
+  var lattice = housed("400x800")
+  lattice.add_bar(0, cut(200, 0, 90))
+  (edge, inward, heading) = each((0.0, 1.0, Heading(45)), (800.0, -1.0, Heading(135)))
+  _ = lattice.consider(1, cut(205, edge + 14.1 * inward, heading))
+  expect lattice.consider(1, cut(205, edge + 14.0 * inward, heading)) fails :no_room_for_housing
+}

@@ -195,6 +195,13 @@ fn Pane.part(self, first: Size, start: Point, last: Size, edge: Side) -> Pane {
   Pane { sides }
 }
 
+// Returns the unit vector from the member's start toward its end. A frame side's heading is
+// rounded, and may point either way, so this goes by its corners.
+pub fn Face.forward(self, window: Frame) -> Point {
+  :frame(i) = @member else return geometry.direction(@heading)
+  (window.corners[(i + 1) % window.corners.size] - window.corners[i]).normalize_or_zero()
+}
+
 pub fn End.middle(self) -> Point { @left.mix(@right, 0.5) }
 
 pub fn Bar.end_at(self, way: Way) -> End {
