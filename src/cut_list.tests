@@ -22,6 +22,26 @@ test "a list that was worked out by hand" {
     """
 }
 
+// The same two bars, let in 3 mm.
+fn housed_by_hand() -> Lattice {
+  var work = Lattice(frame.parse("400x300"), Joinery { ..joinery, housing: 3.0 })
+  work.add_bar(0, Cut { through: point(150, 0), heading: 90 })
+  work.add_bar(1, Cut { through: point(155, 100), heading: 45 })
+  work
+}
+
+test "housings lengthen the bars, and leave their places, angles and tips alone" {
+  // Each square end adds 3, and each end of 45 degrees adds 3 * sqrt(2).
+  expect write(housed_by_hand()).lines()[..6].join("\n") == """
+    2 bars and 3 panes, from 607.3 mm of wood 10 mm wide
+
+    Bar  Length  Starts on     At  Angle  Tip    Ends on     At  Angle  Tip
+      1   306.0  F1         150.0     90  -      F3       250.0     90  -
+      2   301.3  1 right    100.0     45  right  F3        45.0     45  right
+
+    """
+}
+
 test "an end that's only just off square still has its tip named" {
   (heading, tips) = each((Degrees(89.99), ["left", "right"]), (Degrees(90.01), ["right", "left"]))
   var work = Lattice(frame.parse("400x300"), joinery)

@@ -2,6 +2,7 @@
 import markup
 import ./cut_list
 import ./geometry { Point, point }
+import ./housing
 import ./lattice { Lattice }
 import ./pane { Bar, Member }
 
@@ -47,8 +48,10 @@ pub fn draw(work: Lattice, has_labels: Bool) -> Html {
     )
   }
 
+  // In the order of assembly, a housed end is painted over the piece that it enters.
   for bar in work.bars {
-    bars.push("<polygon points='{sheet.outline(bar.corners())}'/>\n")
+    outline = sheet.outline(housing.corners_as_cut(bar, work.joinery.housing))
+    bars.push("<polygon points='{outline}'/>\n")
   }
 
   labels: Html = if has_labels { draw_labels(work, sheet) } else { "" }

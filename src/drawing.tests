@@ -90,3 +90,30 @@ test "the frame shows two and a half bars wide" {
   expect between(svg, "<g id=\"frame\"", ">").contains(`stroke-width="50"`)
   expect between(svg, "<g id=\"frame\"", "</svg>").contains(`<g id="panes">`)
 }
+
+test "a housed bar is drawn as it's cut, over the pieces that it enters and under the labels" {
+  var work = Lattice(frame.parse("400x300"), Joinery { ..joinery, housing: 3.0 })
+  work.add_bar(0, Cut { through: point(150, 0), heading: 90 })
+  work.add_bar(1, Cut { through: point(155, 100), heading: 0 })
+  svg = draw(work, has_labels: true).text()
+  expect polygons(svg, "bars") == [
+    [point(205, 363), point(215, 363), point(215, 57), point(205, 57)],
+    [point(212, 255), point(212, 265), point(463, 265), point(463, 255)],
+  ]
+  expect svg.split_text("<g id=\"").map(group => group.cut('"').0)[1..]
+    == ["frame", "panes", "bars", "labels"]
+}
+
+fn drawn_with(depth: F64?, seed: u64) -> Text {
+  window = frame.parse("-100,50 500,50 400,450 0,350")
+  work = cracking.design(window, Joinery { ..joinery, sharpest: 35, housing: depth }, 130.0, seed)
+  svg = draw(work, has_labels: true)
+  svg.text()
+}
+
+test "housings change nothing in the drawing but the bars" (seed: u64) {
+  (butted, housed) = (drawn_with(none, seed), drawn_with(3.0, seed))
+  expect housed != butted
+  expect housed.replace(between(housed, "<g id=\"bars\"", "</g>"), "")
+    == butted.replace(between(butted, "<g id=\"bars\"", "</g>"), "")
+}
