@@ -1,9 +1,10 @@
-// The list of bars: how to cut each one and where it goes, in the order of assembly.
+// The list of bars: how to cut each one and where it goes, in the order of assembly. If they're
+// housed, a second list says how to mark out each piece.
 import unicode
-import ./geometry { Point }
+import ./geometry { Length, Point }
 import ./housing
 import ./lattice { Lattice }
-import ./pane { Bar, End, Face, Member, Span }
+import ./pane { Bar, End, Face, Member, Span, Way }
 
 fn key(is_housed: Bool) -> Text {
   added = if is_housed { "both housed ends" } else { "nothing added for tenons" }
@@ -18,6 +19,13 @@ fn key(is_housed: Bool) -> Text {
     Tip     the edge of the bar that's longer at this end
     """
 }
+
+const housing_key = """
+  Cut the housings before you fit any bar.
+  From, To  where the walls meet the face, along the piece from its start, which is
+            a side's corner, or the very tip of a bar as it's cut
+  Leans     the end of the piece that the walls slope toward as they go in
+  """
 
 // The drawing labels its pieces with these names too.
 pub fn name(member: Member) -> Text {
@@ -51,7 +59,9 @@ pub fn write(work: Lattice) -> Text {
     :right,
     :left,
   ])
-  "{summary(work)}\n\n{columns}\n{key(work.joinery.housing is not none)}\n"
+  var text = "{summary(work)}\n\n{columns}\n{key(work.joinery.housing is not none)}\n"
+  if work.joinery.housing is some(depth) { text.add("\n{write_housings(work, depth)}") }
+  text
 }
 
 fn summary(work: Lattice) -> Text {
@@ -77,8 +87,6 @@ fn tip_to_tip(work: Lattice, bar: Bar) -> Span {
 
 // `outward` points along the bar and out through this end.
 fn end_cells(work: Lattice, bar: Bar, end: End, outward: Point) -> List<Text> {
-  support = name(end.on.member)
-  on: Text = if end.on.member is :frame(_) { support } else { "{support} {end.on.hand.name}" }
   at = (end.middle() - face_start(work, end.on)).length()
   angle = bar.joint_angle(end)
   tip = if angle == 90 {
@@ -89,7 +97,12 @@ fn end_cells(work: Lattice, bar: Bar, end: End, outward: Point) -> List<Text> {
     "right"
   }
 
-  [on, at.to_fixed(1), angle.text().without_trailing_zeros(), tip]
+  [face_name(end.on), at.to_fixed(1), angle.text().without_trailing_zeros(), tip]
+}
+
+fn face_name(face: Face) -> Text {
+  piece = name(face.member)
+  if face.member is :frame(_) { piece } else { "{piece} {face.hand.name}" }
 }
 
 fn face_start(work: Lattice, face: Face) -> Point {
@@ -97,4 +110,66 @@ fn face_start(work: Lattice, face: Face) -> Point {
     :frame(i) => work.window.corners[i]
     :bar(i) => if face.hand == :left { work.bars[i].start.left } else { work.bars[i].start.right }
   }
+}
+
+// Where the housing for one end of a bar meets its face, measured from the start of that piece.
+data Marking { bar: Size, way: Way, mouth: Span }
+
+fn write_housings(work: Lattice, depth: Length) -> Text {
+  var rows: List<List<Text>> = [["Cut in", "From", "To", "Angle", "Leans", "Bar"]]
+  for marking in markings(work) { rows.push(housing_cells(work, marking)) }
+
+  columns = unicode.format_table(rows, [:left, :right, :right, :right, :left, :right])
+  count = (rows.size - 1).with_noun("housing", "housings")
+  "{count}, {depth} mm deep\n\n{columns}\n{housing_key}\n"
+}
+
+// These go by piece, with the frame's sides first, and then along each piece.
+fn markings(work: Lattice) -> List<Marking> {
+  var found = List<Marking>()
+  for i, bar in work.bars {
+    found.push(Marking { bar: i, way: :start, mouth: measure(work, bar.start) })
+    found.push(Marking { bar: i, way: :end, mouth: measure(work, bar.end) })
+  }
+
+  found.sort_by(marking => match work.bars[marking.bar].end_at(marking.way).on.member {
+    :frame(i) => (0, i, marking.mouth.low)
+    :bar(i) => (1, i, marking.mouth.low)
+  })
+
+  found
+}
+
+// A bar is marked while it's loose, so both its faces are measured from its tip.
+fn measure(work: Lattice, end: End) -> Span {
+  forward = end.on.forward(work.window)
+  origin = match end.on.member {
+    :frame(i) => work.window.corners[i].dot(forward)
+    :bar(i) => tip_to_tip(work, work.bars[i]).low
+  }
+
+  (left, right) = (end.left.dot(forward) - origin, end.right.dot(forward) - origin)
+  Span { low: min(left, right), high: max(left, right) }
+}
+
+fn housing_cells(work: Lattice, marking: Marking) -> List<Text> {
+  bar = work.bars[marking.bar]
+  end = bar.end_at(marking.way)
+  angle = bar.joint_angle(end)
+  leans = if angle == 90 {
+    "-"
+  } else if bar.outward(marking.way).dot(end.on.forward(work.window)) > 0.0 {
+    "end"
+  } else {
+    "start"
+  }
+
+  [
+    face_name(end.on),
+    marking.mouth.low.to_fixed(1),
+    marking.mouth.high.to_fixed(1),
+    angle.text().without_trailing_zeros(),
+    leans,
+    name(:bar(marking.bar)),
+  ]
 }

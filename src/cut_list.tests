@@ -42,6 +42,21 @@ test "housings lengthen the bars, and leave their places, angles and tips alone"
     """
 }
 
+test "a list of housings that was worked out by hand" {
+  // The second bar's mouths are 10 * sqrt(2) long, and the first bar's tip is 3 mm into the frame.
+  expect write(housed_by_hand()).contains("""
+
+    4 housings, 3 mm deep
+
+    Cut in    From     To  Angle  Leans  Bar
+    F1       145.0  155.0     90  -        1
+    F3        37.9   52.1     45  start    2
+    F3       245.0  255.0     90  -        1
+    1 right   95.9  110.1     45  start    2
+
+    """)
+}
+
 test "an end that's only just off square still has its tip named" {
   (heading, tips) = each((Degrees(89.99), ["left", "right"]), (Degrees(90.01), ["right", "left"]))
   var work = Lattice(frame.parse("400x300"), joinery)
@@ -136,5 +151,97 @@ test "a bar that's cut and placed as the list says lies where the design has it"
     }
 
     expect (start.mark + point(middle, 0).rotate(turn) - end.mark).length() < 0.25
+  }
+}
+
+// A row of the second list, as it's marked on its piece. `inward` runs down its walls.
+data Slot { bar: Int, face: Text, order: (Int, Int, F64), floor: List<Point>, inward: Point }
+
+fn read_slot(row: Str, work: Lattice, depth: F64) -> Slot {
+  [.., from, to, angle, leans, bar] = row.words().list() else panic("a row was expected")
+  (piece, hand) = (row.words().list()[0], row.words().list()[1])
+  var origin = point(0, 0), forward = point(0, 0), into = point(0, 0)
+  var face: Text = piece, order = (0, 0, number(from))
+  if piece.strip_prefix("F")?.to_int() is some(side) {
+    origin = work.window.corners[side - 1]
+    forward = (work.window.corners[side % work.window.corners.size] - origin).normalize_or_zero()
+    into = -forward.perpendicular()
+    order.1 = side
+  } else {
+    index = piece.to_int() else panic("a bar was expected")
+    wood = housing.corners_as_cut(work.bars[index - 1], depth)
+    forward = (wood[3] - wood[0]).normalize_or_zero()
+    corner = if hand == "left" { wood[0] } else { wood[1] }
+    origin =
+      corner + forward * min((wood[0] - corner).dot(forward), (wood[1] - corner).dot(forward))
+    into = forward.perpendicular() * (if hand == "left" { -1.0 } else { 1.0 })
+    face = "{piece} {hand}"
+    order = (1, index, number(from))
+  }
+
+  expect (leans == "-") == (angle == "90")
+  radians = number(angle).to_radians()
+  inward =
+    into * radians.sin() + forward * radians.cos() * (if leans == "end" { 1.0 } else { -1.0 })
+  floor = [number(from), number(to)].map(mark => {
+    origin + forward * mark + inward * (depth / radians.sin())
+  })
+
+  Slot { bar: bar.to_int() else panic("a bar was expected"), face, order, floor, inward }
+}
+
+// Reads one end from the first list, and returns the one housing for it and the end's `lead`.
+fn find_slot(edit words: Deque<Text>, bar: Int, slots: [Slot]) -> (Slot, F64) {
+  var face = words.pop_front() else panic("a support was expected")
+  if not face.starts_with("F") {
+    face.add(" {words.pop_front() else panic("a hand was expected")}")
+  }
+
+  _ = words.pop_front()
+  reach = joinery.bar_width / 2.0 / number(words.pop_front()).to_radians().tan()
+  found = slots.filter(slot => slot.bar == bar and slot.face == face)
+  expect found.size == 1
+  (found[0], if words.pop_front() == "left" { reach } else { -reach })
+}
+
+type Tenths = Int where 1 <= it <= 50
+
+test "a bar that's cut as one list says fills the two housings that the other marks for it" (
+  tenths: Tenths,
+  seed: u64,
+) {
+  shape = each("600x900", "hexagon:700", "-40,13 55,700 333,801.5 610,640 500,-31")
+  depth = F64(tenths) / 10.0
+  work = cracking.design(frame.parse(shape), Joinery { ..joinery, housing: depth }, 150.0, seed)
+  tables = write(work).split_text("\n\n").map(part => part.lines())
+  slots = tables[4][1..].map(row => read_slot(row, work, depth))
+  expect slots.size == 2 * work.bars.size
+  expect every i in 1..slots.size { slots[i - 1].order < slots[i].order }
+  for i, bar in work.bars {
+    var words = Deque<Text>()
+    for word in tables[1][i + 1].words() { words.push_back(word) }
+    expect words.pop_front() == "{i + 1}"
+    overall = number(words.pop_front())
+    (start, start_lead) = find_slot(edit words, i + 1, slots)
+    (end, end_lead) = find_slot(edit words, i + 1, slots)
+
+    // Cut the piece lying along the x axis, and then lay it along the walls of its first housing.
+    half = joinery.bar_width / 2.0
+    middle = overall - start_lead.abs() - end_lead.abs()
+    piece = [
+      point(-start_lead, half),
+      point(start_lead, -half),
+      point(middle - end_lead, -half),
+      point(middle + end_lead, half),
+    ].map(corner => start.floor[0].mix(start.floor[1], 0.5) + corner.rotate(-start.inward))
+
+    // The lists round each length by up to 0.05 mm, and each angle by up to 0.005 degrees.
+    for corner, expected in housing.corners_as_cut(bar, depth) {
+      expect (piece[corner] - expected).length() < 0.2
+    }
+
+    expect (start.inward + end.inward).length() < 0.001
+    expect start.floor.all(p => piece[..2].any(corner => (corner - p).length() < 0.25))
+    expect end.floor.all(p => piece[2..].any(corner => (corner - p).length() < 0.25))
   }
 }
