@@ -17,9 +17,10 @@ data Options {
   pane_size: Length = 130.0,  // divide any pane that has more area than a square this wide
   sharpest: JointAngle = 35,  // the sharpest joint that you can cut
   gap: Length?,  // the least clear wood between joints (default: two bar widths)
+  housing: F64?,  // let each end this deep into its support, up to half the bar's width
   seed: u64 = 1,  // each seed gives a different design
   no_labels: Bool,  // leave the numbers and dots out of the drawing
-}
+} where is_fit_depth(housing, bar_width), "--housing has to be from 0.1 mm to half the bar's width"
 
 Options is cli.Cli {
   frame as "FRAME",
@@ -28,10 +29,16 @@ Options is cli.Cli {
   pane_size as "-p --pane-size MM",
   sharpest as "-a --sharpest DEGREES",
   gap as "--gap MM",
+  housing as "--housing MM",
   seed as "-s --seed N"
 }
 
 const advice = "Try narrower bars, a smaller --gap, a lower --sharpest or another --seed."
+
+fn is_fit_depth(housing: F64?, bar_width: F64) -> Bool {
+  depth = housing else return true
+  geometry.shortest_length <= depth <= bar_width / 2.0
+}
 
 fn report(exit_code: u8, message: Str) -> u8 {
   io.report(exit_code, "ice-lattice: {system.unquoted_line(message)}")
@@ -72,6 +79,7 @@ fn main() -> u8 {
     bar_width: options.bar_width,
     sharpest: options.sharpest,
     gap: options.gap else (2.0 * options.bar_width),
+    housing: options.housing,
   }
 
   work = cracking.design(window, joinery, options.pane_size, options.seed) catch _ {
