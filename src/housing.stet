@@ -1,4 +1,5 @@
 // The slot across a support that one end of a bar is let into.
+import ./frame { Frame }
 import ./geometry { Length, Point }
 import ./pane { Bar, End, Span, Way }
 
@@ -15,8 +16,9 @@ pub fn Housing.new(bar: Bar, way: Way, depth: Length) -> Housing {
   Housing { mouth, wall: outward * (depth / sine) }
 }
 
-// Returns the stretch that the whole housing takes up, mouth to floor, in the direction `along`.
-pub fn Housing.span(self, along: Point) -> Span {
+// Returns the stretch of its piece that the whole housing takes up, from mouth to floor.
+pub fn Housing.span(self, window: Frame) -> Span {
+  along = @mouth.on.forward(window)
   (left, right, lean) = (@mouth.left.dot(along), @mouth.right.dot(along), @wall.dot(along))
   (low, high) = (min(left, right), max(left, right))
   Span { low: min(low, low + lean), high: max(high, high + lean) }

@@ -30,7 +30,9 @@ test "the depth is square to the face, even if that face's heading is rounded" {
 test "a housing's span takes in its floor, on the side that it leans to" {
   bar = bar_across("400x100", 45)
   half_mouth = 5.0 * 2.0.sqrt()
-  (way, low, high) = each((Way.start, 147.0, 150.0), (Way.end, 250.0, 253.0))
-  span = Housing(bar, way, 3.0).span(point(1, 0))
+
+  // The top side runs leftward, so its marks are negative.
+  (way, low, high) = each((Way.start, 147.0, 150.0), (Way.end, -253.0, -250.0))
+  span = Housing(bar, way, 3.0).span(frame.parse("400x100"))
   expect span.low.is_near(low - half_mouth, 1e-9) and span.high.is_near(high + half_mouth, 1e-9)
 }

@@ -20,6 +20,7 @@ pub type Lattice {
   pub readonly bars: List<Bar> = [],  // These are in the order of assembly.
   pub readonly panes: List<Pane>,
   bars_ending_on: Map<Member, List<Size>> = Map(),
+  housings_in: Map<Member, List<Span>> = Map(),  // A long member may have thousands.
 }
   claim @panes.size == @bars.size + 1
   claim every opening in @panes { opening.sides.size >= 3 }
@@ -203,6 +204,12 @@ pub fn Lattice.add_bar(edit self, at: Size, cut: Cut) {
   Division { bar, left, right } = @consider(at, cut)
   @bars_ending_on.get_or_insert(bar.start.on.member, []).push(@bars.size)
   @bars_ending_on.get_or_insert(bar.end.on.member, []).push(@bars.size)
+  if @joinery.housing is some(depth) {
+    (start, end) = (Housing(bar, :start, depth), Housing(bar, :end, depth))
+    @housings_in.get_or_insert(bar.start.on.member, []).push(start.span(@window))
+    @housings_in.get_or_insert(bar.end.on.member, []).push(end.span(@window))
+  }
+
   @bars.push(bar)
   @panes[at] = left
   @panes.push(right)
@@ -252,23 +259,19 @@ fn Lattice.crowds_an_end_cut(self, bar: Bar) -> Bool {
 fn Lattice.can_house(self, bar: Bar, way: Way, depth: Length) -> Bool {
   sound = @joinery.gap / 2.0
   on = bar.end_at(way).on
-  along = on.forward(@window)
-  span = Housing(bar, way, depth).span(along)
-  room = @room_for_housings(on.member, along)
+  span = Housing(bar, way, depth).span(@window)
+  room = @room_for_housings(on)
   if not (room.low + sound <= span.low and span.high + sound <= room.high) { return false }
 
-  neighbors = @bars_ending_on.get(on.member) else return true
-  neighbors.all(i => [Way.start, :end].all(other_way => {
-    if @bars[i].end_at(other_way).on.member != on.member { return true }
-    other = Housing(@bars[i], other_way, depth).span(along)
-    other.high + sound <= span.low or span.high + sound <= other.low
-  }))
+  neighbors = @housings_in.get(on.member) else return true
+  neighbors.all(other => other.high + sound <= span.low or span.high + sound <= other.low)
 }
 
 // Returns the stretch between a side's corners, or between where a bar enters its two supports.
-fn Lattice.room_for_housings(self, member: Member, along: Point) -> Span {
+fn Lattice.room_for_housings(self, face: Face) -> Span {
   corners = @window.corners
-  match member {
+  along = face.forward(@window)
+  match face.member {
     :frame(i) => Span {
       low: corners[i].dot(along),
       high: corners[(i + 1) % corners.size].dot(along),

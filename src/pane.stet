@@ -23,7 +23,7 @@ pub data Pane { sides: List<Side> }
 // The centre line of a possible bar.
 pub data Cut { through: Point, heading: Heading }
 
-// A stretch of a member, measured along its heading, so that joints on its two faces compare.
+// A stretch of a member, measured along its length, so that joints on its two faces compare.
 pub data Span { low: F64, high: F64 }
 
 // Where a bar meets a face. `left` and `right` are the ends of the bar's two edges.

@@ -1,6 +1,6 @@
 #!/bin/sh
-# Designs a window 20 m square, and counts the pieces in the drawing and in the list. Then refuses a
-# larger one.
+# Designs a window 20 m square, and counts the pieces in the drawing and in the list. Then houses the
+# bars of the longest window, and refuses a large one.
 set -eu
 
 count_polygons() { sed -n "/<g id=\"$1\"/,/<\/g>/p" large.svg | grep -c '<polygon'; }
@@ -10,6 +10,12 @@ bars=$(count_polygons bars)
 test "$bars" -gt 20000
 test "$(count_polygons panes)" -eq $((bars + 1))
 test "$(grep -c '^ *[0-9][0-9]*  ' large.txt)" -eq "$bars"
+
+# Each long side of this strip has thousands of housings, and every cut is checked against them.
+timeout 60 "$PROGRAM" 1000000x200 --housing 3 -o large.svg > large.txt
+bars=$(count_polygons bars)
+test "$bars" -gt 10000
+test "$(grep -cE ' (start|end|-) +[0-9]+$' large.txt)" -eq $((2 * bars))
 
 # No bar fits on this rounded corner, and the rest of the window isn't designed to find that out.
 rounded="0,0 40000,0 40000,39990 39998,39996 39994,39999 39990,40000 0,40000"
