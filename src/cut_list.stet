@@ -126,8 +126,19 @@ fn write_housings(work: Lattice, depth: Length) -> Text {
 
 // These go by piece, with the frame's sides first, and then along each piece.
 fn markings(work: Lattice) -> List<Marking> {
+  // Each end of each bar has exactly one housing, and there are no others.
+  claim result.size == 2 * work.bars.size
+  claim every i in 0..work.bars.size {
+    times_marked(result, i, :start) == 1 and times_marked(result, i, :end) == 1
+  }
+
   var found = List<Marking>()
   for i, bar in work.bars {
+    invariant every marking in found { marking.bar < i }
+    invariant every done in 0..i {
+      times_marked(found, done, :start) == 1 and times_marked(found, done, :end) == 1
+    }
+
     found.push(Marking { bar: i, way: :start, mouth: measure(work, bar.start) })
     found.push(Marking { bar: i, way: :end, mouth: measure(work, bar.end) })
   }
@@ -138,6 +149,10 @@ fn markings(work: Lattice) -> List<Marking> {
   })
 
   found
+}
+
+spec fn times_marked(found: [Marking], bar: Int, way: Way) -> Int {
+  found.count(marking => marking.bar == bar and marking.way == way)
 }
 
 // A bar is marked while it's loose, so both its faces are measured from its tip.

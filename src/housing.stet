@@ -18,10 +18,23 @@ pub fn Housing.new(bar: Bar, way: Way, depth: Length) -> Housing {
 
 // Returns the stretch of its piece that the whole housing takes up, from mouth to floor.
 pub fn Housing.span(self, window: Frame) -> Span {
+  // Both corners of the mouth and both of the floor are within it, unless it isn't a number.
+  claim if result.low <= result.high {
+    @has_wall_within(@mouth.left, result, window) and @has_wall_within(@mouth.right, result, window)
+  }
+
   along = @mouth.on.forward(window)
   (left, right, lean) = (@mouth.left.dot(along), @mouth.right.dot(along), @wall.dot(along))
-  (low, high) = (min(left, right), max(left, right))
-  Span { low: min(low, low + lean), high: max(high, high + lean) }
+  Span {
+    low: min(min(left, right), min(left + lean, right + lean)),
+    high: max(max(left, right), max(left + lean, right + lean)),
+  }
+}
+
+spec fn Housing.has_wall_within(self, corner: Point, span: Span, window: Frame) -> Bool {
+  along = @mouth.on.forward(window)
+  span.low <= corner.dot(along) <= span.high
+    and span.low <= corner.dot(along) + @wall.dot(along) <= span.high
 }
 
 // Returns a bar's corners as it's cut, in the order of `Bar.corners`. With no depth, it's butted.

@@ -48,6 +48,27 @@ pub type Lattice {
   claim every i, bar in @bars {
     is_listed(@bars_ending_on, bar.start, i) and is_listed(@bars_ending_on, bar.end, i)
   }
+  // Every housing has half the gap of sound wood on each side, up to the next or the piece's end.
+  claim if @joinery.housing is some(depth) {
+    every later in 0..@bars.size {
+      every earlier in 0..later {
+        keep_housings_apart(@bars[earlier], @bars[later], depth, @window, @joinery.gap)
+      }
+    }
+  }
+  claim if @joinery.housing is some(depth) {
+    every bar in @bars {
+      clears_piece_ends(Housing(bar, :start, depth), @window, @bars, @joinery.gap)
+        and clears_piece_ends(Housing(bar, :end, depth), @window, @bars, @joinery.gap)
+    }
+  }
+  // The search for sound wood relies on the lists of housings by member.
+  claim if @joinery.housing is some(depth) {
+    every bar in @bars {
+      has_housing(@housings_in, Housing(bar, :start, depth), @window)
+        and has_housing(@housings_in, Housing(bar, :end, depth), @window)
+    }
+  }
 
 // The face is the inside of one of the frame's sides, or belongs to one of the first `bars_laid`
 // bars. It has that piece's own heading, which the rules on angles and gaps rely on.
@@ -118,6 +139,48 @@ spec fn is_listed(bars_ending_on: Map<Member, List<Size>>, end: End, bar: Int) -
   bars_ending_on.get(end.on.member) is some(listed) and any i in listed { i == bar }
 }
 
+spec fn keep_housings_apart(a: Bar, b: Bar, depth: Length, window: Frame, gap: F64) -> Bool {
+  clears_housings_of(a, Housing(b, :start, depth), depth, window, gap)
+    and clears_housings_of(a, Housing(b, :end, depth), depth, window, gap)
+}
+
+spec fn clears_housings_of(
+  bar: Bar,
+  slot: Housing,
+  depth: Length,
+  window: Frame,
+  gap: F64,
+) -> Bool {
+  leave_sound_wood(Housing(bar, :start, depth), slot, window, gap)
+    and leave_sound_wood(Housing(bar, :end, depth), slot, window, gap)
+}
+
+spec fn leave_sound_wood(a: Housing, b: Housing, window: Frame, gap: F64) -> Bool {
+  if a.mouth.on.member == b.mouth.on.member {
+    a.span(window).high + gap / 2.0 <= b.span(window).low
+      or b.span(window).high + gap / 2.0 <= a.span(window).low
+  } else {
+    true
+  }
+}
+
+spec fn clears_piece_ends(slot: Housing, window: Frame, bars: [Bar], gap: F64) -> Bool {
+  (corners, along, span) = (window.corners, slot.mouth.on.forward(window), slot.span(window))
+  match slot.mouth.on.member {
+    :frame(i) => i < corners.size
+      and corners[i].dot(along) + gap / 2.0 <= span.low
+      and span.high + gap / 2.0 <= corners[(i + 1) % corners.size].dot(along)
+    :bar(i) => i < bars.size
+      and bars[i].body().low + gap / 2.0 <= span.low
+      and span.high + gap / 2.0 <= bars[i].body().high
+  }
+}
+
+spec fn has_housing(housings_in: Map<Member, List<Span>>, slot: Housing, window: Frame) -> Bool {
+  housings_in.get(slot.mouth.on.member) is some(listed)
+    and any span in listed { identical(span, slot.span(window)) }
+}
+
 pub fn Lattice.new(window: Frame, joinery: Joinery) -> Lattice {
   Lattice { window, joinery, panes: [Pane.inside(window)] }
 }
@@ -155,6 +218,17 @@ pub fn Lattice.consider(self, at: Size, cut: Cut) -> Division {
       and has_roomy_sides(result.right, @window, @joinery.gap)
       and has_long_edges(result.bar, @joinery.gap)
   }
+
+  claim if succeeds and @joinery.housing is some(depth) {
+    clears_piece_ends(Housing(result.bar, :start, depth), @window, @bars, @joinery.gap)
+      and clears_piece_ends(Housing(result.bar, :end, depth), @window, @bars, @joinery.gap)
+      and every earlier in @bars {
+        keep_housings_apart(earlier, result.bar, depth, @window, @joinery.gap)
+      }
+  }
+
+  // Butted bars are never refused for want of room for a housing.
+  claim if fails Rejection.no_room_for_housing { @joinery.housing is not none }
 
   whole = @panes[at]
   division = whole.divide(cut, @joinery.bar_width, @bars.size) else fail Rejection.misses
@@ -208,9 +282,19 @@ pub fn Lattice.add_bar(edit self, at: Size, cut: Cut) {
     (start, end) = (Housing(bar, :start, depth), Housing(bar, :end, depth))
     @housings_in.get_or_insert(bar.start.on.member, []).push(start.span(@window))
     @housings_in.get_or_insert(bar.end.on.member, []).push(end.span(@window))
+    prove has_housing(@housings_in, start, @window) and has_housing(@housings_in, end, @window)
+    prove every slot: Housing {
+      if has_housing(old @housings_in, slot, @window) { has_housing(@housings_in, slot, @window) }
+    }
   }
 
   @bars.push(bar)
+  prove every slot: Housing {
+    if clears_piece_ends(slot, @window, old @bars, @joinery.gap) {
+      clears_piece_ends(slot, @window, @bars, @joinery.gap)
+    }
+  }
+
   @panes[at] = left
   @panes.push(right)
 }
@@ -257,6 +341,16 @@ fn Lattice.crowds_an_end_cut(self, bar: Bar) -> Bool {
 // Housings lean, so inside the wood they can come closer than their mouths do. Half the gap has to
 // be left on each side of the whole housing.
 fn Lattice.can_house(self, bar: Bar, way: Way, depth: Length) -> Bool {
+  claim if result {
+    clears_piece_ends(Housing(bar, way, depth), @window, @bars, @joinery.gap)
+  }
+
+  claim if result and identical(@joinery.housing, some(depth)) {
+    every earlier in @bars {
+      clears_housings_of(earlier, Housing(bar, way, depth), depth, @window, @joinery.gap)
+    }
+  }
+
   sound = @joinery.gap / 2.0
   on = bar.end_at(way).on
   span = Housing(bar, way, depth).span(@window)

@@ -56,8 +56,13 @@ fn main() -> u8 {
       joinery.bar_width == options.bar_width
         and joinery.sharpest == options.sharpest
         and joinery.gap == (options.gap else (2.0 * options.bar_width))
+        and joinery.housing == options.housing
         and pane_size == options.pane_size
     }
+  }
+
+  claim before cracking.design(_, joinery, _, _) {
+    if joinery.housing is some(depth) { 0.1 <= depth <= joinery.bar_width / 2.0 }
   }
 
   claim before drawing.draw(work, _) {
