@@ -3,8 +3,9 @@
 ## Open questions about the spec
 - **Should `--housing` keep a seed's lattice whenever that lattice has room for the housings?** It may
   not. A cut with no room is rejected like any other, so another candidate is drawn in its place, and
-  that changes the later cuts even if it would have lost. Only rule 10 promises the same lattice. The
-  alternative is to design without housings first, and to keep that design if it has room.
+  that changes the later cuts even if it would have lost. Only rule 10 promises the same lattice. Of 100
+  seeds for `600x900 --housing 5`, all had room and 2 changed. With `-a 25 --gap 5`, 34 had room and all
+  changed. The alternative is to design without housings first, and keep that design if it has room.
 
 ## Rules that must always hold
 1. I can build it in the order of the list: each bar ends on the frame or on earlier bars.

@@ -32,6 +32,7 @@ Lengths are in millimetres. The frame is its clear opening, given as width by he
 | `-p`, `--pane-size` | a pane is divided if it has more area than a square this wide | 130 |
 | `-a`, `--sharpest` | the sharpest joint that you can cut, in degrees | 35 |
 | `--gap` | the least clear wood between joints | two bar widths |
+| `--housing` | how deep each end is let into its support, from 0.1 to half the bar's width | none: ends are butted |
 | `-s`, `--seed` | each seed gives a different design | 1 |
 | `--no-labels` | leave the numbers and dots out of the drawing | |
 
@@ -42,6 +43,26 @@ a minute and 1.1 GB.
 
 A bar can only end on a side that has room for its width and two gaps, which is 50 mm by default. So
 give a curve as sides that are somewhat longer than that.
+
+## Housed joints
+With `--housing 3`, each end of each bar is let 3 mm into a slot across its support. The lengths then
+include both housed ends, the drawing shows each bar as it's cut, and a second list says how to mark
+out each piece:
+
+    14 housings, 3 mm deep
+
+    Cut in    From     To  Angle  Leans  Bar
+    F1        55.0   65.6     71  start    6
+    F1       196.2  206.5     76  end      3
+
+So bar 6 fits between 55.0 and 65.6 mm from the first side's starting corner. That housing's walls are
+at 71 degrees to the face, and slope toward the corner as they go in. A bar is measured, on both faces,
+from the very tip of its start.
+
+A cut is rejected if it would leave less than half the gap of sound wood beside any housing. With the
+default gap and sharpest angle, and a depth of up to a third of the bar's width, that never happens, so
+a seed gives the same lattice as without `--housing`. Otherwise it may give another, even if the first
+had room, so choose your seed with `--housing` on. Housings take about half as long again to design.
 
 ## What's proved, and what's tested
 Proved of every design:
@@ -56,17 +77,21 @@ Proved of every design:
   ends on it.
 - Both edges of a bar are at least the gap long. So is every side of a pane, which keeps joints clear
   of corners, unless it's a whole side of the frame.
+- Along its piece, the whole of each housing, mouth to floor, is at least half the gap from those for
+  other bars, on either face. It's as far from a frame side's corners, and from the lines where a bar
+  enters its own supports.
+- The housings that are gathered for the second list have each end of each bar exactly once.
 - No cut leaves one pane more than three times the area of the other, except in a pane with more than
   five sides.
-- The design is made with the sharpest angle and the gap that you gave, and that same design is passed
-  on to be drawn and listed.
+- The design is made with the sharpest angle, the gap and the housing depth that you gave, and that
+  same design is passed on to be drawn and listed. The depth is from 0.1 mm to half the bar's width.
 - A run that exits with 0 has no pane larger than you asked for, unless it gives the warning.
 
 Those proofs stop at the program's record of the design, which has each piece's direction, each bar's
 corners and supports, and each pane's corners. They don't show that a bar's corners follow its
-direction or touch its supports. They also trust the formulas for a length, an area, a direction and
-a place along a piece. A frame side's direction is rounded to a hundredth of a degree, so a joint on it
-can be up to 0.005 degrees sharper than listed, and than your limit.
+direction or touch its supports. They also trust the formulas for a length, an area, a direction, a
+place along a piece and a housing's walls. A frame side's direction is rounded to a hundredth of a
+degree, so a joint on it can be up to 0.005 degrees sharper than listed, and than your limit.
 
 Checked on every run: no finished pane has more than five sides.
 
@@ -78,6 +103,10 @@ Only tested:
 - That rectangles and the regular shapes do have corners of whole degrees.
 - That a bar cut and placed as the list says lies within 0.2 mm of the design, in windows of ordinary
   size, and that the drawing shows that design, with each name on its own piece.
+- That housed ends are as deep as you asked, that the second list's rows are right and in order, and
+  that a bar cut as the first list says fills the two housings marked for it, to within 0.25 mm.
+- That housings reject only the cuts that leave too little wood, and so leave the lattice alone where
+  that's promised above.
 - Reading the frame, which is compared with exact arithmetic, and the words and count in the warning.
 - That the search finds a design, prefers even cuts, and keeps its best attempt. It's random, so it may
   miss a cut that exists, and another seed may do better.
