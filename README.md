@@ -62,7 +62,7 @@ from the very tip of its start.
 A cut is rejected if it would leave less than half the gap of sound wood beside any housing. With the
 default gap and sharpest angle, and a depth of up to a third of the bar's width, that never happens, so
 a seed gives the same lattice as without `--housing`. Otherwise it may give another, even if the first
-had room, so choose your seed with `--housing` on. Housings take about half as long again to design.
+had room, so choose your seed with `--housing` on.
 
 ## What's proved, and what's tested
 Proved of every design:
