@@ -1,11 +1,12 @@
 # Notes
 
 ## Open questions about the spec
-- **Should `--housing` keep a seed's lattice whenever that lattice has room for the housings?** It may
-  not. A cut with no room is rejected like any other, so another candidate is drawn in its place, and
-  that changes the later cuts even if it would have lost. Only rule 10 promises the same lattice. Of 100
-  seeds for `600x900 --housing 5`, all had room and 2 changed. With `-a 25 --gap 5`, 34 had room and all
-  changed. The alternative is to design without housings first, and keep that design if it has room.
+- **With `--longest-first`, where should a bar go that's longer than a bar it ends on?** Going strictly
+  by length would list it before its support, which breaks rule 1 and the key's "Fit the bars in this
+  order". So rule 1 is kept: the bar waits until its supports are listed, and the lengths step up there.
+  Of 100 seeds, that happens in none for `300x400`, 32 for `600x900` (such as `-s 3`) and all for
+  `1200x2000`. The alternative is a list strictly by length, for cutting, with the order of assembly
+  given separately. That would change rule 1 and the key.
 
 ## Rules that must always hold
 1. I can build it in the order of the list: each bar ends on the frame or on earlier bars.
@@ -20,6 +21,8 @@
    together and make the lattice in the drawing.
 10. With the default gap and sharpest angle, and a depth of up to a third of the bar's width, the
     lattice is the same as without `--housing`.
+11. A seed gives the same lattice with `--longest-first` as without it, with no bar lost or repeated.
+12. A number means the same bar in both lists and in the drawing.
 
 ## Other rules
 - No bar can divide a frame of seven sides or more into two panes of three to five, so the first cuts
@@ -52,8 +55,13 @@
   housed ends. At, Angle and Tip don't depend on the depth.
 - Sound wood is measured along the piece, from the whole of a housing, mouth to floor, to the whole of
   any other on either face, to a frame side's corners, and to the whole slanted line where a bar enters
-  its own support. A cut that leaves less than half the gap is rejected.
+  its own support. A cut that leaves less than half the gap is rejected. Another is drawn in its place,
+  so outside rule 10 a seed may give another lattice, even if its lattice without `--housing` had room.
 - The list of housings has the frame's sides and then the bars, each by number, and a piece's rows go
   by From. A side is measured from its starting corner, and a bar from the very tip of its start as
   it's cut. A housing whose angle is listed as 90 has no lean.
 - The drawing shows each bar as it's cut, with its housed ends over its supports and under the labels.
+- With `--longest-first`, each next bar is the longest of those that end only on the frame or on bars
+  already listed. That goes by Length as it's listed, housed ends included, and a tie goes to the bar
+  that's earlier without the option. A bar that's waiting for a support holds up no bar but those that
+  end on it, even one of its own length. There's no warning that a bar had to wait.
