@@ -19,7 +19,7 @@ pub type Lattice {
   pub readonly joinery: Joinery,
   pub readonly bars: List<Bar> = [],  // These are in the order of assembly.
   pub readonly panes: List<Pane>,
-  bars_ending_on: Map<Member, List<Size>> = Map(),
+  pub readonly bars_ending_on: Map<Member, List<Size>> = Map(),
   housings_in: Map<Member, List<Span>> = Map(),  // A long member may have thousands.
 }
   claim @panes.size == @bars.size + 1
