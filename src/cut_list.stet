@@ -4,6 +4,7 @@ import unicode
 import ./geometry { Length, Point }
 import ./housing
 import ./lattice { Lattice }
+import ./numbering { ListedLength, Numbering }
 import ./pane { Bar, End, Face, Member, Span, Way }
 
 fn key(is_housed: Bool) -> Text {
@@ -28,22 +29,23 @@ const housing_key = """
   """
 
 // The drawing labels its pieces with these names too.
-pub fn name(member: Member) -> Text {
+pub fn name(member: Member, numbers: Numbering) -> Text {
   match member {
     :frame(i) => "F{i + 1}"
-    :bar(i) => "{i + 1}"
+    :bar(i) => "{numbers.places[i] + 1}"
   }
 }
 
-pub fn write(work: Lattice) -> Text {
+pub fn write(work: Lattice, numbers: Numbering) -> Text {
   var rows: List<List<Text>> = [
     ["Bar", "Length", "Starts on", "At", "Angle", "Tip", "Ends on", "At", "Angle", "Tip"],
   ]
-  for i, bar in work.bars {
+  for i in numbers.order {
+    bar = work.bars[i]
     forward = geometry.direction(bar.heading)
-    var row: List<Text> = [name(:bar(i)), length(work, bar).to_fixed(1)]
-    row.append(end_cells(work, bar, bar.start, -forward))
-    row.append(end_cells(work, bar, bar.end, forward))
+    var row: List<Text> = [name(:bar(i), numbers), length_cell(work, bar)]
+    row.append(end_cells(work, numbers, bar, bar.start, -forward))
+    row.append(end_cells(work, numbers, bar, bar.end, forward))
     rows.push(row)
   }
 
@@ -60,7 +62,7 @@ pub fn write(work: Lattice) -> Text {
     :left,
   ])
   var text = "{summary(work)}\n\n{columns}\n{key(work.joinery.housing is not none)}\n"
-  if work.joinery.housing is some(depth) { text.add("\n{write_housings(work, depth)}") }
+  if work.joinery.housing is some(depth) { text.add("\n{write_housings(work, numbers, depth)}") }
   text
 }
 
@@ -70,6 +72,13 @@ fn summary(work: Lattice) -> Text {
     "{work.bars.size.with_noun("bar", "bars")} and {work.panes.size.with_noun("pane", "panes")}"
   "{counts}, from {total.to_fixed(1)} mm of wood {work.joinery.bar_width} mm wide"
 }
+
+// These are read back from the list's own cells, so that they're rounded in just the same way.
+pub fn listed_lengths(work: Lattice) -> List<ListedLength> {
+  work.bars.map(bar => ListedLength.read(length_cell(work, bar)) else panic("lengths are finite"))
+}
+
+fn length_cell(work: Lattice, bar: Bar) -> Text { length(work, bar).to_fixed(1) }
 
 fn length(work: Lattice, bar: Bar) -> F64 {
   span = tip_to_tip(work, bar)
@@ -86,7 +95,7 @@ fn tip_to_tip(work: Lattice, bar: Bar) -> Span {
 }
 
 // `outward` points along the bar and out through this end.
-fn end_cells(work: Lattice, bar: Bar, end: End, outward: Point) -> List<Text> {
+fn end_cells(work: Lattice, numbers: Numbering, bar: Bar, end: End, outward: Point) -> List<Text> {
   at = (end.middle() - face_start(work, end.on)).length()
   angle = bar.joint_angle(end)
   tip = if angle == 90 {
@@ -97,11 +106,11 @@ fn end_cells(work: Lattice, bar: Bar, end: End, outward: Point) -> List<Text> {
     "right"
   }
 
-  [face_name(end.on), at.to_fixed(1), angle.text().without_trailing_zeros(), tip]
+  [face_name(end.on, numbers), at.to_fixed(1), angle.text().without_trailing_zeros(), tip]
 }
 
-fn face_name(face: Face) -> Text {
-  piece = name(face.member)
+fn face_name(face: Face, numbers: Numbering) -> Text {
+  piece = name(face.member, numbers)
   if face.member is :frame(_) { piece } else { "{piece} {face.hand.name}" }
 }
 
@@ -115,9 +124,9 @@ fn face_start(work: Lattice, face: Face) -> Point {
 // Where the housing for one end of a bar meets its face, measured from the start of that piece.
 data Marking { bar: Size, way: Way, mouth: Span }
 
-fn write_housings(work: Lattice, depth: Length) -> Text {
+fn write_housings(work: Lattice, numbers: Numbering, depth: Length) -> Text {
   var rows: List<List<Text>> = [["Cut in", "From", "To", "Angle", "Leans", "Bar"]]
-  for marking in markings(work) { rows.push(housing_cells(work, marking)) }
+  for marking in markings(work, numbers) { rows.push(housing_cells(work, numbers, marking)) }
 
   columns = unicode.format_table(rows, [:left, :right, :right, :right, :left, :right])
   count = (rows.size - 1).with_noun("housing", "housings")
@@ -125,7 +134,7 @@ fn write_housings(work: Lattice, depth: Length) -> Text {
 }
 
 // These go by piece, with the frame's sides first, and then along each piece.
-fn markings(work: Lattice) -> List<Marking> {
+fn markings(work: Lattice, numbers: Numbering) -> List<Marking> {
   // Each end of each bar has exactly one housing, and there are no others.
   claim result.size == 2 * work.bars.size
   claim every i in 0..work.bars.size {
@@ -145,7 +154,7 @@ fn markings(work: Lattice) -> List<Marking> {
 
   found.sort_by(marking => match work.bars[marking.bar].end_at(marking.way).on.member {
     :frame(i) => (0, i, marking.mouth.low)
-    :bar(i) => (1, i, marking.mouth.low)
+    :bar(i) => (1, numbers.places[i], marking.mouth.low)
   })
 
   found
@@ -167,7 +176,7 @@ fn measure(work: Lattice, end: End) -> Span {
   Span { low: min(left, right), high: max(left, right) }
 }
 
-fn housing_cells(work: Lattice, marking: Marking) -> List<Text> {
+fn housing_cells(work: Lattice, numbers: Numbering, marking: Marking) -> List<Text> {
   bar = work.bars[marking.bar]
   end = bar.end_at(marking.way)
   angle = bar.joint_angle(end)
@@ -180,11 +189,11 @@ fn housing_cells(work: Lattice, marking: Marking) -> List<Text> {
   }
 
   [
-    face_name(end.on),
+    face_name(end.on, numbers),
     marking.mouth.low.to_fixed(1),
     marking.mouth.high.to_fixed(1),
     angle.text().without_trailing_zeros(),
     leans,
-    name(:bar(marking.bar)),
+    name(:bar(marking.bar), numbers),
   ]
 }

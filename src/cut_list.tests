@@ -6,13 +6,15 @@ import ./pane { Cut }
 
 const joinery = Joinery { bar_width: 10.0, sharpest: 30, gap: 20.0 }
 
+fn write_as_laid(work: Lattice) -> Text { write(work, Numbering.as_laid(work)) }
+
 test "a list that was worked out by hand" {
   var work = Lattice(frame.parse("400x300"), joinery)
   work.add_bar(0, Cut { through: point(150, 0), heading: 90 })
   work.add_bar(1, Cut { through: point(155, 100), heading: 45 })
 
   // The second bar's centre line is 200 * sqrt(2) long, and each tip adds 5.
-  expect write(work).lines()[..6].join("\n") == """
+  expect write_as_laid(work).lines()[..6].join("\n") == """
     2 bars and 3 panes, from 592.8 mm of wood 10 mm wide
 
     Bar  Length  Starts on     At  Angle  Tip    Ends on     At  Angle  Tip
@@ -32,7 +34,7 @@ fn housed_by_hand() -> Lattice {
 
 test "housings lengthen the bars, and leave their places, angles and tips alone" {
   // Each square end adds 3, and each end of 45 degrees adds 3 * sqrt(2).
-  expect write(housed_by_hand()).lines()[..6].join("\n") == """
+  expect write_as_laid(housed_by_hand()).lines()[..6].join("\n") == """
     2 bars and 3 panes, from 607.3 mm of wood 10 mm wide
 
     Bar  Length  Starts on     At  Angle  Tip    Ends on     At  Angle  Tip
@@ -44,7 +46,7 @@ test "housings lengthen the bars, and leave their places, angles and tips alone"
 
 test "a list of housings that was worked out by hand" {
   // The second bar's mouths are 10 * sqrt(2) long, and the first bar's tip is 3 mm into the frame.
-  expect write(housed_by_hand()).contains("""
+  expect write_as_laid(housed_by_hand()).contains("""
 
     4 housings, 3 mm deep
 
@@ -61,7 +63,7 @@ test "an end that's only just off square still has its tip named" {
   (heading, tips) = each((Degrees(89.99), ["left", "right"]), (Degrees(90.01), ["right", "left"]))
   var work = Lattice(frame.parse("400x300"), joinery)
   work.add_bar(0, Cut { through: point(150, 0), heading })
-  words = write(work).lines()[3].words().list()
+  words = write_as_laid(work).lines()[3].words().list()
   expect [words[4], words[8]] == ["89.99", "89.99"]
   expect [words[5], words[9]] == tips
 }
@@ -71,7 +73,7 @@ type Height = Int where 500 <= it <= 1_000_000
 fn expect_whole_degrees(shape: Str, pane_size: F64, seed: u64) {
   work = cracking.design(frame.parse(shape), joinery, pane_size, seed)
   expect work.bars.size > 0
-  for line in write(work).lines()[3..3 + work.bars.size] {
+  for line in write_as_laid(work).lines()[3..3 + work.bars.size] {
     // The only fractions in a row are the length and the two places.
     expect line.count(".") == 3
   }
@@ -123,7 +125,7 @@ fn read_joint(edit words: Deque<Text>, work: Lattice, laid: Size) -> Joint {
 test "a bar that's cut and placed as the list says lies where the design has it" (seed: u64) {
   shape = each("600x900", "hexagon:700", "-40,13 55,700 333,801.5 610,640 500,-31")
   work = cracking.design(frame.parse(shape), joinery, 150.0, seed)
-  lines = write(work).lines()
+  lines = write_as_laid(work).lines()
   expect lines[3 + work.bars.size] == ""
   for i, bar in work.bars {
     var words = Deque<Text>()
@@ -213,7 +215,7 @@ test "a bar that's cut as one list says fills the two housings that the other ma
   shape = each("600x900", "hexagon:700", "-40,13 55,700 333,801.5 610,640 500,-31")
   depth = F64(tenths) / 10.0
   work = cracking.design(frame.parse(shape), Joinery { ..joinery, housing: depth }, 150.0, seed)
-  tables = write(work).split_text("\n\n").map(part => part.lines())
+  tables = write_as_laid(work).split_text("\n\n").map(part => part.lines())
   slots = tables[4][1..].map(row => read_slot(row, work, depth))
   expect slots.size == 2 * work.bars.size
   expect every i in 1..slots.size { slots[i - 1].order < slots[i].order }
@@ -244,4 +246,56 @@ test "a bar that's cut as one list says fills the two housings that the other ma
     expect start.floor.all(p => piece[..2].any(corner => (corner - p).length() < 0.25))
     expect end.floor.all(p => piece[2..].any(corner => (corner - p).length() < 0.25))
   }
+}
+
+// Returns a table's rows without its headings, each with single spaces between its words.
+fn rows_of(table_text: Str) -> List<Text> {
+  table_text.lines()[1..].map(row => row.words().list().join(" "))
+}
+
+// Replaces each bar's number in a row of either list. A support's is the word before its hand.
+fn renumber(row: Str, numbers: Numbering, has_bar_first: Bool) -> Text {
+  words = row.words().list()
+  var renumbered = List<Text>(), next_support = if has_bar_first { 2 } else { 0 }
+  own = if has_bar_first { 0 } else { words.size - 1 }
+  for at, word in words {
+    is_bar = at == own or (at == next_support and not word.starts_with("F"))
+    if at == next_support and has_bar_first {
+      next_support += if is_bar { 5 } else { 4 }
+    }
+
+    if is_bar {
+      laid = word.to_int() else panic("a bar was expected")
+      renumbered.push("{numbers.places[laid - 1] + 1}")
+    } else {
+      renumbered.push(word)
+    }
+  }
+
+  renumbered.join(" ")
+}
+
+test "new numbers change nothing in either list but the numbers and the order of the rows" (
+  seed: u64,
+) {
+  shape = each("600x900", "hexagon:700")
+  work = cracking.design(frame.parse(shape), Joinery { ..joinery, housing: 3.0 }, 130.0, seed)
+  numbers = Numbering.longest_first(work, listed_lengths(work))
+  before = write_as_laid(work).split_text("\n\n").list()
+  after = write(work, numbers).split_text("\n\n").list()
+  expect after.size == before.size
+  expect [0, 2, 3, 5].all(part => after[part] == before[part])
+
+  bars = rows_of(before[1]).map(row => renumber(row, numbers, has_bar_first: true))
+  expect rows_of(after[1]) == bars.sorted_by(row => number(row.cut(' ').0))
+
+  // The sort is stable, so the frame's rows stay first, and each piece's stay in order.
+  housings = rows_of(before[4]).map(row => renumber(row, numbers, has_bar_first: false))
+  expect rows_of(after[4]) == housings.sorted_by(row => row.cut(' ').0.to_int() else 0)
+}
+
+test "a length is rounded for ordering as it is in the list" {
+  var work = Lattice(frame.parse("400x{each(300.05, 300.15, 300.25, 300.35, 300.96)}"), joinery)
+  work.add_bar(0, Cut { through: point(150, 0), heading: 90 })
+  expect listed_lengths(work)[0].text() == write_as_laid(work).lines()[3].words().list()[1]
 }

@@ -4,7 +4,8 @@ import ./cut_list
 import ./geometry { Point, point }
 import ./housing
 import ./lattice { Lattice }
-import ./pane { Bar, Member }
+import ./numbering { Numbering }
+import ./pane { Bar }
 
 const paper = "#f7f2e7"
 const frame_wood = "#4a2615"
@@ -29,7 +30,7 @@ fn Sheet.outline(self, corners: [Point]) -> Text { corners.map(p => @place(p)).j
 
 fn number(x: F64) -> Text { x.to_fixed(3).without_trailing_zeros() }
 
-pub fn draw(work: Lattice, has_labels: Bool) -> Html {
+pub fn draw(work: Lattice, numbers: Numbering, has_labels: Bool) -> Html {
   unit = work.joinery.bar_width
   var low = work.window.corners[0], high = low
   for corner in work.window.corners {
@@ -48,13 +49,13 @@ pub fn draw(work: Lattice, has_labels: Bool) -> Html {
     )
   }
 
-  // In the order of assembly, a housed end is painted over the piece that it enters.
+  // In the order that the bars were laid, a housed end is painted over the piece that it enters.
   for bar in work.bars {
     outline = sheet.outline(housing.corners_as_cut(bar, work.joinery.housing))
     bars.push("<polygon points='{outline}'/>\n")
   }
 
-  labels: Html = if has_labels { draw_labels(work, sheet) } else { "" }
+  labels: Html = if has_labels { draw_labels(work, numbers, sheet) } else { "" }
 
   // The frame is a stroke around the opening, whose inner half the panes and bars cover.
   """
@@ -73,19 +74,20 @@ pub fn draw(work: Lattice, has_labels: Bool) -> Html {
     """
 }
 
-fn draw_labels(work: Lattice, sheet: Sheet) -> Html {
+fn draw_labels(work: Lattice, numbers: Numbering, sheet: Sheet) -> Html {
   var labels = List<Html>()
   corners = work.window.corners
   for i, from in corners {
     to = corners[(i + 1) % corners.size]
     outward =
       -(to - from).normalize_or_zero().perpendicular() * (frame_width / 2.0 * sheet.bar_width)
-    labels.push(label(sheet, :frame(i), from + outward, to + outward, 1.5 * sheet.bar_width))
+    name = cut_list.name(:frame(i), numbers)
+    labels.push(label(sheet, name, from + outward, to + outward, 1.5 * sheet.bar_width))
   }
 
   for i, bar in work.bars {
     (from, to) = (bar.start.middle(), bar.end.middle())
-    labels.push(label(sheet, :bar(i), from, to, 0.95 * sheet.bar_width))
+    labels.push(label(sheet, cut_list.name(:bar(i), numbers), from, to, 0.95 * sheet.bar_width))
   }
 
   """
@@ -96,13 +98,13 @@ fn draw_labels(work: Lattice, sheet: Sheet) -> Html {
 }
 
 // Writes a member's name halfway along its centre line, and puts a dot near its start.
-fn label(sheet: Sheet, member: Member, from: Point, to: Point, size: F64) -> Html {
+fn label(sheet: Sheet, name: Str, from: Point, to: Point, size: F64) -> Html {
   dot = from.mix(to, min(size / (to - from).length(), 0.2))
   heading = geometry.heading_between(from, to)
   upright_turn = if heading > 90 { 180 - heading } else { -heading }
   """
     <circle transform="translate({sheet.place(dot)})" r="{number(0.2 * size)}"/>
-    <text transform="translate({sheet.place(from.mix(to, 0.5))}) rotate({upright_turn})" y="{number(0.36 * size)}" font-size="{number(size)}">{cut_list.name(member)}</text>
+    <text transform="translate({sheet.place(from.mix(to, 0.5))}) rotate({upright_turn})" y="{number(0.36 * size)}" font-size="{number(size)}">{name}</text>
 
     """
 }

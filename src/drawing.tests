@@ -5,6 +5,10 @@ import ./pane { Cut }
 
 const joinery = Joinery { bar_width: 10.0, sharpest: 30, gap: 20.0 }
 
+fn draw_as_laid(work: Lattice, has_labels: Bool) -> Html {
+  draw(work, Numbering.as_laid(work), has_labels)
+}
+
 fn between(text: Str, opening: Str, closing: Str) -> Text {
   rest = text.cut_text(opening).1 else panic("the drawing lacks a part")
   rest.cut_text(closing).0
@@ -23,7 +27,7 @@ fn polygons(svg: Str, group: Str) -> List<List<Point>> {
 
 test "the drawing is the design at full size, the right way up" (seed: u64) {
   work = cracking.design(frame.parse("-100,50 500,50 400,450 0,350"), joinery, 130.0, seed)
-  svg = draw(work, has_labels: true).text()
+  svg = draw_as_laid(work, has_labels: true).text()
   expect svg.contains(`width="720mm" height="520mm" viewBox="0 0 720 520"`)
 
   drawn = polygons(svg, "frame") + polygons(svg, "panes") + polygons(svg, "bars")
@@ -41,7 +45,7 @@ test "the drawing is the design at full size, the right way up" (seed: u64) {
 test "each piece has its name in its middle, and a dot at its start" {
   var work = Lattice(frame.parse("400x300"), joinery)
   work.add_bar(0, Cut { through: point(150, 0), heading: 90 })
-  svg = draw(work, has_labels: true).text()
+  svg = draw_as_laid(work, has_labels: true).text()
   expect svg.count("<text") == 5
   expect svg.contains("""
     <circle transform="translate(75,372.5)" r="3"/>
@@ -52,13 +56,13 @@ test "each piece has its name in its middle, and a dot at its start" {
     <text transform="translate(210,210) rotate(-90.00)" y="3.42" font-size="9.5">1</text>
     """)
 
-  plain = draw(work, has_labels: false).text()
+  plain = draw_as_laid(work, has_labels: false).text()
   expect not plain.contains("<text") and not plain.contains("<circle")
 }
 
 test "every name in the list is on its own piece, with the dot toward its start" (seed: u64) {
   work = cracking.design(frame.parse("-100,50 500,50 400,450 0,350"), joinery, 130.0, seed)
-  svg = draw(work, has_labels: true).text()
+  svg = draw_as_laid(work, has_labels: true).text()
   outline = polygons(svg, "frame")[0]
   var pieces = List<(Text, Point, Point)>()
   for i, from in outline {
@@ -84,7 +88,7 @@ test "every name in the list is on its own piece, with the dot toward its start"
 }
 
 test "the frame shows two and a half bars wide" {
-  svg = draw(Lattice(frame.parse("400x300"), joinery), has_labels: false).text()
+  svg = draw_as_laid(Lattice(frame.parse("400x300"), joinery), has_labels: false).text()
 
   // The stroke straddles the opening's edge, and the panes are painted over its inner half.
   expect between(svg, "<g id=\"frame\"", ">").contains(`stroke-width="50"`)
@@ -95,7 +99,7 @@ test "a housed bar is drawn as it's cut, over the pieces that it enters and unde
   var work = Lattice(frame.parse("400x300"), Joinery { ..joinery, housing: 3.0 })
   work.add_bar(0, Cut { through: point(150, 0), heading: 90 })
   work.add_bar(1, Cut { through: point(155, 100), heading: 0 })
-  svg = draw(work, has_labels: true).text()
+  svg = draw_as_laid(work, has_labels: true).text()
   expect polygons(svg, "bars") == [
     [point(205, 363), point(215, 363), point(215, 57), point(205, 57)],
     [point(212, 255), point(212, 265), point(463, 265), point(463, 255)],
@@ -107,7 +111,7 @@ test "a housed bar is drawn as it's cut, over the pieces that it enters and unde
 fn drawn_with(depth: F64?, seed: u64) -> Text {
   window = frame.parse("-100,50 500,50 400,450 0,350")
   work = cracking.design(window, Joinery { ..joinery, sharpest: 35, housing: depth }, 130.0, seed)
-  svg = draw(work, has_labels: true)
+  svg = draw_as_laid(work, has_labels: true)
   svg.text()
 }
 
@@ -116,4 +120,18 @@ test "housings change nothing in the drawing but the bars" (seed: u64) {
   expect housed != butted
   expect housed.replace(between(housed, "<g id=\"bars\"", "</g>"), "")
     == butted.replace(between(butted, "<g id=\"bars\"", "</g>"), "")
+}
+
+test "new numbers change nothing in the drawing but the bars' labels" (seed: u64) {
+  work = cracking.design(frame.parse("600x900"), Joinery { ..joinery, housing: 3.0 }, 130.0, seed)
+  numbers = Numbering.longest_first(work, cut_list.listed_lengths(work))
+  var expected: Text = draw_as_laid(work, has_labels: true).text()
+
+  // The # keeps a label from being replaced twice.
+  for place, bar in numbers.order {
+    expected = expected.replace(">{bar + 1}</text>", ">{place + 1}#</text>")
+  }
+
+  expect draw(work, numbers, has_labels: true).text() == expected.replace("#</text>", "</text>")
+  expect draw(work, numbers, has_labels: false).text() == draw_as_laid(work, false).text()
 }

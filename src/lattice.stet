@@ -17,7 +17,7 @@ pub type Rejection = misses | too_many_sides | too_sharp | crowded | no_room_for
 pub type Lattice {
   pub readonly window: Frame,
   pub readonly joinery: Joinery,
-  pub readonly bars: List<Bar> = [],  // These are in the order of assembly.
+  pub readonly bars: List<Bar> = [],  // These are in the order that they were laid.
   pub readonly panes: List<Pane>,
   pub readonly bars_ending_on: Map<Member, List<Size>> = Map(),
   housings_in: Map<Member, List<Span>> = Map(),  // A long member may have thousands.

@@ -8,6 +8,7 @@ import ./drawing
 import ./frame
 import ./geometry { Length }
 import ./lattice { Joinery, JointAngle }
+import ./numbering { Numbering }
 
 // Designs an ice-ray lattice for a convex window frame. Lengths are in millimetres.
 data Options {
@@ -65,11 +66,13 @@ fn main() -> u8 {
     if joinery.housing is some(depth) { 0.1 <= depth <= joinery.bar_width / 2.0 }
   }
 
-  claim before drawing.draw(work, _) {
+  claim before drawing.draw(work, _, _) {
     last cracking.design returned made and identical(work, made)
   }
 
-  claim before cut_list.write(work) { last cracking.design returned made and identical(work, made) }
+  claim before cut_list.write(work, _) {
+    last cracking.design returned made and identical(work, made)
+  }
 
   // A run that succeeds has no pane that's larger than asked, unless it warns of that.
   claim if result == 0 and not warn_of_large_panes called {
@@ -94,12 +97,15 @@ fn main() -> u8 {
     )
   }
 
-  svg = drawing.draw(work, has_labels: not options.no_labels)
+  numbers = Numbering.as_laid(work)
+  svg = drawing.draw(work, numbers, has_labels: not options.no_labels)
   io.save_or_print(options.out.path(), add => add(svg.text())) catch e {
     return report(3, "the drawing wasn't saved: {e}")
   }
 
-  io.write_stdout(cut_list.write(work)) catch e { return report(3, "the list is incomplete: {e}") }
+  io.write_stdout(cut_list.write(work, numbers)) catch e {
+    return report(3, "the list is incomplete: {e}")
+  }
 
   too_large = cracking.count_too_large(work, options.pane_size)
   if too_large == 0 { 0 } else { warn_of_large_panes(too_large) }

@@ -8,10 +8,12 @@ test "each option reaches the design" with scenarios {
     joinery = Joinery { bar_width: 6.0, sharpest: 52.5, gap: 25.0 }
     work = cracking.design(frame.parse("hexagon:500"), joinery, 110.0, 7)
     expect run_command("hexagon:500 -w 6 -a 52.5 --gap 25 -p 110 -s 7 -o a.svg")
-      == CommandResult { stdout: cut_list.write(work) }
-    expect read_file("a.svg") == drawing.draw(work, has_labels: true).text()
+      == CommandResult { stdout: cut_list.write(work, Numbering.as_laid(work)) }
+    expect read_file("a.svg")
+      == drawing.draw(work, Numbering.as_laid(work), has_labels: true).text()
     _ = run_command("hexagon:500 -w 6 -a 52.5 --gap 25 -p 110 -s 7 -o a.svg --no-labels")
-    expect read_file("a.svg") == drawing.draw(work, has_labels: false).text()
+    expect read_file("a.svg")
+      == drawing.draw(work, Numbering.as_laid(work), has_labels: false).text()
   })
 }
 
@@ -418,7 +420,8 @@ test "a housing may be at either limit, and its depth reaches the drawing" with 
     joinery = Joinery { bar_width, sharpest: 35, gap: 2.0 * bar_width, housing: depth }
     work = cracking.design(frame.parse("300x400"), joinery, 130.0, 1)
     expect run_command("300x400 -w {bar_width} --housing {depth} -o a.svg")
-      == CommandResult { stdout: cut_list.write(work) }
-    expect read_file("a.svg") == drawing.draw(work, has_labels: true).text()
+      == CommandResult { stdout: cut_list.write(work, Numbering.as_laid(work)) }
+    expect read_file("a.svg")
+      == drawing.draw(work, Numbering.as_laid(work), has_labels: true).text()
   })
 }
