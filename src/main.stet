@@ -20,6 +20,7 @@ data Options {
   gap: Length?,  // the least clear wood between joints (default: two bar widths)
   housing: F64?,  // let each end this deep into its support, up to half the bar's width
   seed: u64 = 1,  // each seed gives a different design
+  longest_first: Bool,  // number the bars from longest to shortest, but each after those it ends on
   no_labels: Bool,  // leave the numbers and dots out of the drawing
 } where is_fit_depth(housing, bar_width), "--housing has to be from 0.1 mm to half the bar's width"
 
@@ -97,7 +98,12 @@ fn main() -> u8 {
     )
   }
 
-  numbers = Numbering.as_laid(work)
+  numbers = if options.longest_first {
+    Numbering.longest_first(work, cut_list.listed_lengths(work))
+  } else {
+    Numbering.as_laid(work)
+  }
+
   svg = drawing.draw(work, numbers, has_labels: not options.no_labels)
   io.save_or_print(options.out.path(), add => add(svg.text())) catch e {
     return report(3, "the drawing wasn't saved: {e}")

@@ -425,3 +425,229 @@ test "a housing may be at either limit, and its depth reaches the drawing" with 
       == drawing.draw(work, Numbering.as_laid(work), has_labels: true).text()
   })
 }
+
+const butted_key = """
+  Fit the bars in this order. Lengths are in mm, and angles in degrees.
+  F1, F2 and so on are the frame's sides. In the drawing, a dot marks the start of each
+  side and each bar. Left and right are as you look from a bar's start to its end.
+  Length  from tip to tip, with nothing added for tenons
+  At      along the face that the bar meets, from that face's start to the joint's middle
+  Angle   between the bar and that face, so 90 is a square cut
+  Tip     the edge of the bar that's longer at this end
+  """
+
+fn expect_butted_list(arguments: Str, bars: Str) {
+  with_tool(() => {
+    expect run_command("{arguments} -o out.svg")
+      == CommandResult { stdout: "{bars}\n\n{butted_key}\n" }
+  })
+}
+
+test "a small window, longest first" with scenarios {
+  bars = """
+    7 bars and 8 panes, from 1431.1 mm of wood 10 mm wide
+
+    Bar  Length  Starts on     At  Angle  Tip    Ends on     At  Angle  Tip
+      1   356.0  F4         300.4     59  right  F2       279.9     59  left
+      2   287.0  1 left      70.9     37  left   F3       135.0     68  right
+      3   195.3  F1         201.3     76  right  1 right  180.6     73  right
+      4   181.1  F1          60.3     71  left   1 right  136.2     40  right
+      5   150.1  F2         101.1     67  left   3 right  162.3     53  right
+      6   144.3  1 left     299.4     73  right  2 right  224.1     70  right
+      7   117.4  2 left     159.2     79  right  F4        92.7     79  right
+    """
+  expect_butted_list("300x400 --longest-first", bars)
+}
+
+test "a larger window, longest first" with scenarios {
+  bars = """
+    34 bars and 35 panes, from 7961.9 mm of wood 10 mm wide
+
+    Bar  Length  Starts on     At  Angle  Tip    Ends on     At  Angle  Tip
+      1   615.5  F2         404.8     78  left   F4       367.6     78  right
+      2   520.4  F1         354.5     71  right  1 left   422.7     59  left
+      3   463.4  1 right    387.9     75  left   F3       170.8     63  right
+      4   438.0  F4         249.2     65  right  3 left   382.2     38  left
+      5   382.4  2 right    133.6     68  right  F2       373.0     49  left
+      6   379.0  F2         472.1     40  left   3 right  299.3     67  right
+      7   309.2  F4         779.1     54  right  2 left   316.9     73  left
+      8   291.5  F1         308.8     39  right  7 right  108.8     75  left
+      9   290.8  2 right    202.0     51  right  1 left   158.5     70  right
+     10   254.3  7 left     261.2     68  right  F4       487.3     58  right
+     11   248.5  F2          66.8     63  left   5 right   85.7     68  left
+     12   210.1  6 right    301.8     70  left   F2       781.7     70  left
+     13   209.7  1 right    268.2     66  left   6 left   219.6     76  left
+     14   208.3  3 left      54.3     68  left   4 right  116.8     74  left
+     15   181.8  7 left     211.6     50  right  F4       605.9     76  right
+     16   180.4  2 right    386.3     77  left   9 left   219.9     52  left
+     17   179.1  6 right    164.4     78  right  F2       741.0     38  left
+     18   178.7  8 right    144.9     71  right  2 left   266.2     39  left
+     19   176.8  1 right    215.7     42  left   6 left    98.8     80  right
+     20   175.7  F2         180.8     76  left   5 right  153.8     55  left
+     21   174.1  3 left     108.7     40  left   4 right  250.8     78  right
+     22   173.7  4 left     181.2     78  left   F3       474.3     77  left
+     23   164.9  22 left     41.9     57  left   F4        73.7     70  right
+     24   160.3  F1         387.6     50  left   11 left  126.6     77  right
+     25   157.7  13 left     75.9     60  left   3 right  198.1     51  right
+     26   155.5  12 left     97.8     80  left   F3       132.2     80  left
+     27   153.8  10 right   181.2     61  left   2 left   478.7     80  left
+     28   152.4  1 right    561.5     63  left   14 left  142.0     80  left
+     29   151.4  F1          78.7     70  left   8 left   220.7     71  left
+     30   147.2  4 left     315.7     76  right  F3       403.2     51  left
+     31   142.5  10 right   222.1     78  left   1 left   487.2     58  right
+     32   127.0  5 left     274.9     70  left   1 left   124.5     57  left
+     33   118.3  5 left     236.8     63  right  9 right  170.9     80  left
+     34    89.5  16 left     61.1     82  left   1 left   310.7     80  left
+    """
+  expect_butted_list("600x900 --longest-first", bars)
+}
+
+test "bars with the same listed length keep their order" with scenarios {
+  bars = """
+    7 bars and 8 panes, from 1430.1 mm of wood 10 mm wide
+
+    Bar  Length  Starts on     At  Angle  Tip    Ends on     At  Angle  Tip
+      1   325.2  F4         249.4     69  right  F2       265.7     69  left
+      2   237.1  F1         235.8     51  right  1 right   96.6     72  left
+      3   232.5  1 left     220.3     68  right  F3       248.3     47  left
+      4   160.8  F4         176.6     59  right  3 left    97.3     78  right
+      5   160.8  2 right    154.1     61  left   F2       147.1     80  left
+      6   159.0  F1          49.5     64  left   2 left   178.3     65  left
+      7   154.9  3 right     48.8     75  right  F3        42.8     58  right
+    """
+  expect_butted_list("300x400 -s 143 --longest-first", bars)
+}
+
+test "without housings, the order goes by the butted lengths" with scenarios {
+  bars = """
+    7 bars and 8 panes, from 1445.3 mm of wood 10 mm wide
+
+    Bar  Length  Starts on     At  Angle  Tip    Ends on     At  Angle  Tip
+      1   327.6  F2         137.2     68  left   F4       141.6     68  right
+      2   265.9  1 right     68.4     42  right  F3       176.5     64  left
+      3   247.6  F1         172.2     67  right  1 left   239.1     45  left
+      4   153.9  3 right     39.9     66  right  1 left    38.6     69  right
+      5   153.0  2 right     97.9     69  right  F2       360.0     43  left
+      6   149.1  F4         352.7     48  right  3 left   155.2     71  left
+      7   148.1  1 right    275.8     70  left   2 left   202.6     68  left
+    """
+  expect_butted_list("300x400 -s 25 --longest-first", bars)
+}
+
+test "with housings, the order goes by the housed lengths, and both lists follow it"
+    with scenarios {
+  bars = """
+    7 bars and 8 panes, from 1494.8 mm of wood 10 mm wide
+
+    Bar  Length  Starts on     At  Angle  Tip    Ends on     At  Angle  Tip
+      1   334.1  F2         137.2     68  left   F4       141.6     68  right
+      2   273.7  1 right     68.4     42  right  F3       176.5     64  left
+      3   255.1  F1         172.2     67  right  1 left   239.1     45  left
+      4   160.6  2 right     97.9     69  right  F2       360.0     43  left
+      5   160.4  3 right     39.9     66  right  1 left    38.6     69  right
+      6   156.3  F4         352.7     48  right  3 left   155.2     71  left
+      7   154.6  1 right    275.8     70  left   2 left   202.6     68  left
+    """
+  housings = """
+    14 housings, 3 mm deep
+
+    Cut in    From     To  Angle  Leans  Bar
+    F1       166.8  177.7     67  end      3
+    F2       131.8  142.6     68  start    1
+    F2       352.7  367.3     43  end      4
+    F3       170.9  182.0     64  end      2
+    F4       136.2  147.0     68  start    1
+    F4       346.0  359.5     48  end      6
+    1 left    36.5   47.2     69  start    5
+    1 right   68.2   83.1     42  start    2
+    1 left   235.3  249.4     45  end      3
+    1 right  277.7  288.4     70  end      7
+    2 right   97.1  107.8     69  start    4
+    2 left   212.8  223.6     68  end      7
+    3 right   37.7   48.6     66  start    5
+    3 left   157.4  168.0     71  end      6
+    """
+  expect_housed_lists("300x400 -s 25 --housing 3 --longest-first", bars, housings)
+}
+
+test "housings in a gable, longest first" with scenarios {
+  bars = """
+    7 bars and 8 panes, from 1299.6 mm of wood 8 mm wide
+
+    Bar  Length  Starts on     At  Angle  Tip    Ends on     At  Angle  Tip
+      1   325.3  F5         134.8     71  right  F2       208.5     71  left
+      2   234.4  1 left     251.2  38.34  right  F4       153.6     58  left
+      3   207.7  F1         246.3     45  right  1 right  114.3     64  left
+      4   157.9  3 right    140.2     53  left   F2       119.8     82  left
+      5   142.5  F1          58.8     61  left   3 left   165.4     74  left
+      6   120.8  1 left      65.7     61  left   2 left   158.7  80.66  left
+      7   111.0  2 right     96.0     79  left   F3       120.6  81.68  left
+    """
+  housings = """
+    14 housings, 2.5 mm deep
+
+    Cut in    From     To  Angle  Leans  Bar
+    F1        54.3   63.4     61  start    5
+    F1       240.6  251.9     45  end      3
+    F2       115.8  123.8     82  end      4
+    F2       204.3  212.8     71  end      1
+    F3       116.6  124.7  81.68  end      7
+    F4       148.9  158.3     58  end      2
+    F5       130.5  139.0     71  end      1
+    1 left    66.5   75.7     61  start    6
+    1 right  112.5  121.4     64  start    3
+    1 left   250.1  263.0  38.34  end      2
+    2 right   96.0  104.1     79  end      7
+    2 left   168.8  176.9  80.66  end      6
+    3 right  138.7  148.7     53  end      4
+    3 left   172.8  181.1     74  end      5
+    """
+  expect_housed_lists(
+    "'0,0 300,0 300,240 150,360 0,240' -w 8 --housing 2.5 --no-labels --longest-first",
+    bars,
+    housings,
+  )
+}
+
+test "a frame that needs no bars, longest first" with scenarios {
+  bars = """
+    0 bars and 1 pane, from 0.0 mm of wood 10 mm wide
+
+    Bar  Length  Starts on  At  Angle  Tip  Ends on  At  Angle  Tip
+    """
+  expect_butted_list("100x100 --longest-first", bars)
+}
+
+fn saved_labels() -> Text {
+  svg = read_file("a.svg") else panic("a drawing was expected")
+  svg.lines().filter_map(line => line.strip_suffix("</text>")?.cut('>').1).join(" ")
+}
+
+test "the drawing's labels have the new numbers" with scenarios {
+  with_tool(() => {
+    _ = run_command("300x400 -o a.svg")
+    expect saved_labels() == "F1 F2 F3 F4 1 2 3 4 5 6 7"
+    _ = run_command("300x400 --longest-first -o a.svg")
+    expect saved_labels() == "F1 F2 F3 F4 1 2 3 7 6 4 5"
+  })
+}
+
+test "the warning and the exit code are the same, longest first" with scenarios {
+  arguments = each("300x400 -w 12 -a 50 -p 60", "octagon:100", "0x5")
+  with_tool(() => {
+    plain = run_command("{arguments} -o a.svg")
+    sorted = run_command("{arguments} --longest-first -o a.svg")
+    expect plain.stderr != ""
+    expect (sorted.exit_code, sorted.stderr) == (plain.exit_code, plain.stderr)
+  })
+}
+
+test "a bar that's longer than one it ends on is still listed after it" with scenarios {
+  with_tool(() => {
+    expect run_command("600x900 -s 3 --longest-first -o a.svg").stdout.contains("""
+      19   179.8  4 left     257.2     63  right  1 right   416.3     77  left
+       20   204.5  19 right   131.2     59  left   F2        511.7     80  left
+       21   178.9  9 left      27.7     49  left   4 right   134.2     76  left
+      """)
+  })
+}
