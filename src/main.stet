@@ -53,13 +53,14 @@ fn warn_of_large_panes(count: Int) -> u8 {
 
 fn main() -> u8 {
   // The design keeps to the user's own limits, and it's the one that's drawn and listed.
-  claim before cracking.design(_, joinery, pane_size, _) {
+  claim before cracking.design(_, joinery, pane_size, seed) {
     any cli.read<Options>(_, _, _, _, _) returned options {
       joinery.bar_width == options.bar_width
         and joinery.sharpest == options.sharpest
         and joinery.gap == (options.gap else (2.0 * options.bar_width))
         and joinery.housing == options.housing
         and pane_size == options.pane_size
+        and seed == options.seed
     }
   }
 
@@ -73,6 +74,12 @@ fn main() -> u8 {
 
   claim before cut_list.write(work, _) {
     last cracking.design returned made and identical(work, made)
+  }
+
+  // The lists and the drawing share their numbers, and the lattice can be built in that order.
+  claim before cut_list.write(work, numbers) {
+    numbers.can_build(work)
+      and any drawing.draw(_, labels, _) returned _ { identical(labels, numbers) }
   }
 
   // A run that succeeds has no pane that's larger than asked, unless it warns of that.

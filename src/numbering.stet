@@ -10,8 +10,31 @@ pub type Numbering {
   pub readonly order: List<Size>,   // the bar at each place
   pub readonly places: List<Size>,  // the place of each bar
 }
+  // Each bar has a place of its own, and each place has a bar, so none is lost or repeated.
+  claim @order.size == @places.size
+  claim every bar, place in @places { place < @order.size and @order[place] == bar }
+  claim every place, bar in @order { bar < @places.size and @places[bar] == place }
+
+// It has all of this lattice's bars, and each of them ends on the frame or on bars listed earlier.
+pub spec fn Numbering.can_build(self, work: Lattice) -> Bool {
+  @places.size == work.bars.size and every i, bar in work.bars { @can_fit_at(bar, @places[i]) }
+}
+
+spec fn Numbering.can_fit_at(self, bar: Bar, place: Int) -> Bool {
+  is_before(bar.start.on.member, place, @places) and is_before(bar.end.on.member, place, @places)
+}
+
+spec fn is_before(support: Member, place: Int, places: [Size]) -> Bool {
+  match support {
+    :frame(_) => true
+    :bar(i) => i < places.size and places[i] < place
+  }
+}
 
 pub fn Numbering.as_laid(work: Lattice) -> Numbering {
+  claim result.can_build(work)
+  claim every place, bar in result.order { bar == place }
+
   in_turn: List<Size> = List.filled_by(work.bars.size, i => i)
   Numbering { order: in_turn, places: in_turn }
 }
@@ -21,23 +44,158 @@ pub fn Numbering.as_laid(work: Lattice) -> Numbering {
 pub fn Numbering.longest_first(work: Lattice, lengths: [ListedLength]) -> Numbering {
   require lengths.size == work.bars.size
 
+  claim result.can_build(work)
+  claim result.holds_none_back(work, lengths)
+
+  // So unless a bar is longer than a support, the whole list goes from longest to shortest.
+  claim if has_long_supports(work, lengths) {
+    every place, listed in result.order {
+      every i in 0..work.bars.size { result.places[i] <= place or outranks(listed, i, lengths) }
+    }
+  }
+
   count = work.bars.size
   var order = List<Size>(), places: List<Size> = List.filled(count, 0)
   var is_listed = List.filled(count, false), queue = Heap<Size>()
-  for i in 0..count { queue.push(i, (a, b) => goes_before(a, b, lengths)) }
+  enqueue(edit queue, List.filled_by(count, i => i), lengths)
 
   // A bar that comes up too soon is passed over. It's queued again as each support is listed.
-  while queue.pop((a, b) => goes_before(a, b, lengths)) is some(next) {
+  while take_longest(edit queue, lengths) is some(next) {
+    invariant places.size == count and is_listed.size == count
+    invariant order.size == is_listed.count(is_done => is_done)
+    invariant is_ranked(queue, lengths)
+    invariant every place, i in order { i < count and is_listed[i] and places[i] == place }
+    invariant every i in 0..count {
+      if is_listed[i] { places[i] < order.size and order[places[i]] == i }
+    }
+
+    invariant every i, bar in work.bars {
+      if is_listed[i] { was_ready(bar, places[i], places, is_listed) }
+    }
+
+    invariant every i, bar in work.bars {
+      if not is_listed[i] and was_ready(bar, order.size, places, is_listed) { queue.items().has(i) }
+    }
+
+    invariant every place, listed in order {
+      every i, bar in work.bars {
+        if (not is_listed[i] or places[i] > place) and outranks(i, listed, lengths) {
+          not was_ready(bar, place, places, is_listed)
+        }
+      }
+    }
+
     if is_listed[next] or not can_fit(work.bars[next], is_listed) { continue }
 
     is_listed[next] = true
     places[next] = order.size
     order.push(next)
-    resting = work.bars_ending_on.get(:bar(next)) else continue
-    for i in resting { queue.push(i, (a, b) => goes_before(a, b, lengths)) }
+    if work.bars_ending_on.get(:bar(next)) is some(resting) {
+      enqueue(edit queue, resting, lengths)
+    }
   }
 
-  Numbering { order, places }
+  proof none_is_left_waiting(work, is_listed, count)
+  numbers = Numbering { order, places }
+  proof none_has_to_wait(numbers, work, lengths, count)
+  numbers
+}
+
+// A bar is only listed ahead of one that outranks it if that one can't be fitted yet.
+spec fn Numbering.holds_none_back(self, work: Lattice, lengths: [ListedLength]) -> Bool {
+  every place, listed in @order {
+    every i, bar in work.bars {
+      if @places[i] > place and outranks(i, listed, lengths) { not @can_fit_at(bar, place) }
+    }
+  }
+}
+
+spec fn has_long_supports(work: Lattice, lengths: [ListedLength]) -> Bool {
+  every i, bar in work.bars {
+    (if bar.start.on.member is :bar(j) { lengths[j] >= lengths[i] })
+      and (if bar.end.on.member is :bar(j) { lengths[j] >= lengths[i] })
+  }
+}
+
+// Longer bars rank higher, and of two with the same length, so does the one that was laid first.
+spec fn outranks(a: Int, b: Int, lengths: [ListedLength]) -> Bool {
+  if lengths[a] == lengths[b] { a < b } else { lengths[a] > lengths[b] }
+}
+
+// Both of the bar's supports are listed, and before this place.
+spec fn was_ready(bar: Bar, place: Int, places: [Size], is_listed: [Bool]) -> Bool {
+  (if bar.start.on.member is :bar(i) { i < is_listed.size and is_listed[i] })
+    and (if bar.end.on.member is :bar(i) { i < is_listed.size and is_listed[i] })
+    and is_before(bar.start.on.member, place, places)
+    and is_before(bar.end.on.member, place, places)
+}
+
+// Of any bars that were left, the one laid first would have both its supports.
+proof fn none_is_left_waiting(work: Lattice, is_listed: [Bool], count: Int) {
+  require 0 <= count <= work.bars.size, is_listed.size == work.bars.size
+  require every i, bar in work.bars {
+    is_listed[i]
+      or (bar.start.on.member is :bar(j) and not is_listed[j])
+      or (bar.end.on.member is :bar(j) and not is_listed[j])
+  }
+
+  claim every i in 0..count { is_listed[i] }
+
+  if count > 0 { none_is_left_waiting(work, is_listed, count - 1) }
+}
+
+// A bar could only be waiting for a support that outranks it, and which would have to be waiting
+// too.
+proof fn none_has_to_wait(numbers: Numbering, work: Lattice, lengths: [ListedLength], count: Int) {
+  require 0 <= count <= work.bars.size
+  require lengths.size == work.bars.size, numbers.places.size == work.bars.size
+  require numbers.holds_none_back(work, lengths)
+
+  claim if has_long_supports(work, lengths) {
+    every place, listed in numbers.order {
+      every i in 0..count { numbers.places[i] <= place or outranks(listed, i, lengths) }
+    }
+  }
+
+  if count > 0 { none_has_to_wait(numbers, work, lengths, count - 1) }
+}
+
+spec fn is_ranked(queue: Heap<Size>, lengths: [ListedLength]) -> Bool {
+  (every i in queue.items() { i < lengths.size })
+    and is_heap(queue.items(), (a, b) => goes_before(a, b, lengths))
+}
+
+fn enqueue(edit queue: Heap<Size>, bars: [Size], lengths: [ListedLength]) {
+  require bars.all(i => i < lengths.size)
+  proved require is_ranked(queue, lengths)
+
+  claim is_ranked(queue, lengths)
+  claim every i in (old queue).items() { queue.items().has(i) }
+  claim every i in bars { queue.items().has(i) }
+
+  for at, bar in bars {
+    invariant is_ranked(queue, lengths)
+    invariant every i in (old queue).items() { queue.items().has(i) }
+    invariant every i in bars[..at] { queue.items().has(i) }
+
+    spec earlier = queue.items()
+    queue.push(bar, (a, b) => goes_before(a, b, lengths))
+    proof permutation_has_same_items(queue.items(), earlier + [bar])
+  }
+}
+
+fn take_longest(edit queue: Heap<Size>, lengths: [ListedLength]) -> Size? {
+  proved require is_ranked(queue, lengths)
+
+  claim is_ranked(queue, lengths)
+  claim every i in (old queue).items() {
+    result is some(longest)
+      and longest < lengths.size
+      and not outranks(i, longest, lengths)
+      and (i == longest or queue.items().has(i))
+  }
+
+  queue.pop((a, b) => goes_before(a, b, lengths))
 }
 
 fn goes_before(a: Size, b: Size, lengths: [ListedLength]) -> Bool {
