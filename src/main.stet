@@ -7,7 +7,7 @@ import ./cut_list
 import ./drawing
 import ./frame
 import ./geometry { Length }
-import ./lattice { Joinery, JointAngle }
+import ./lattice { Joinery, JointAngle, Lattice }
 import ./numbering { Numbering }
 
 // Designs an ice-ray lattice for a convex window frame. Lengths are in millimetres.
@@ -40,6 +40,13 @@ const advice = "Try narrower bars, a smaller --gap, a lower --sharpest or anothe
 fn is_fit_depth(housing: F64?, bar_width: F64) -> Bool {
   depth = housing else return true
   geometry.shortest_length <= depth <= bar_width / 2.0
+}
+
+fn number_bars(work: Lattice, is_longest_first: Bool) -> Numbering {
+  claim result.can_build(work)
+
+  if not is_longest_first { return Numbering.as_laid(work) }
+  Numbering.longest_first(work, cut_list.listed_lengths(work))
 }
 
 fn report(exit_code: u8, message: Str) -> u8 {
@@ -105,12 +112,7 @@ fn main() -> u8 {
     )
   }
 
-  numbers = if options.longest_first {
-    Numbering.longest_first(work, cut_list.listed_lengths(work))
-  } else {
-    Numbering.as_laid(work)
-  }
-
+  numbers = number_bars(work, options.longest_first)
   svg = drawing.draw(work, numbers, has_labels: not options.no_labels)
   io.save_or_print(options.out.path(), add => add(svg.text())) catch e {
     return report(3, "the drawing wasn't saved: {e}")
