@@ -144,8 +144,7 @@ proof fn none_is_left_waiting(work: Lattice, is_listed: [Bool], count: Int) {
   if count > 0 { none_is_left_waiting(work, is_listed, count - 1) }
 }
 
-// A bar could only be waiting for a support that outranks it, and which would have to be waiting
-// too.
+// If a bar had to wait, a support that outranks it would have had to wait too.
 proof fn none_has_to_wait(numbers: Numbering, work: Lattice, lengths: [ListedLength], count: Int) {
   require 0 <= count <= work.bars.size
   require lengths.size == work.bars.size, numbers.places.size == work.bars.size
@@ -173,15 +172,7 @@ fn enqueue(edit queue: Heap<Size>, bars: [Size], lengths: [ListedLength]) {
   claim every i in (old queue).items() { queue.items().has(i) }
   claim every i in bars { queue.items().has(i) }
 
-  for at, bar in bars {
-    invariant is_ranked(queue, lengths)
-    invariant every i in (old queue).items() { queue.items().has(i) }
-    invariant every i in bars[..at] { queue.items().has(i) }
-
-    spec earlier = queue.items()
-    queue.push(bar, (a, b) => goes_before(a, b, lengths))
-    proof permutation_has_same_items(queue.items(), earlier + [bar])
-  }
+  for bar in bars { queue.push(bar, (a, b) => goes_before(a, b, lengths)) }
 }
 
 fn take_longest(edit queue: Heap<Size>, lengths: [ListedLength]) -> Size? {
