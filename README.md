@@ -34,6 +34,7 @@ Lengths are in millimetres. The frame is its clear opening, given as width by he
 | `--gap` | the least clear wood between joints | two bar widths |
 | `--housing` | how deep each end is let into its support, from 0.1 to half the bar's width | none: ends are butted |
 | `-s`, `--seed` | each seed gives a different design | 1 |
+| `--longest-first` | number the bars from longest to shortest, but each after those it ends on | |
 | `--no-labels` | leave the numbers and dots out of the drawing | |
 
 If no cut is found for a pane that's too large, it stays whole, and you get the design with a warning.
@@ -64,6 +65,22 @@ default gap and sharpest angle, and a depth of up to a third of the bar's width,
 a seed gives the same lattice as without `--housing`. Otherwise it may give another, even if the first
 had room, so choose your seed with `--housing` on.
 
+## Longest first
+With `--longest-first`, the list goes from the longest bar to the shortest, and is numbered in that
+order. It goes by Length as it's listed, and bars of the same length keep their order. The design is
+the same, and both lists and the drawing use the new numbers.
+
+The list is still the order of assembly, so **a bar never comes before one that it ends on, even if it's
+longer.** Each next bar is the longest that can be fitted by then. In `600x900 -s 3 --longest-first`,
+bar 20 has to wait for bar 19:
+
+     19   179.8  4 left     257.2     63  right  1 right   416.3     77  left
+     20   204.5  19 right   131.2     59  left   F2        511.7     80  left
+     21   178.9  9 left      27.7     49  left   4 right   134.2     76  left
+
+About a third of the seeds for that window have such a step up, and larger windows have more. So look
+down the Length column for them before you cut.
+
 ## What's proved, and what's tested
 Proved of every design:
 - Each bar ends on sides that the frame has, or on earlier bars, and adding a bar never changes an
@@ -83,8 +100,14 @@ Proved of every design:
 - The housings that are gathered for the second list have each end of each bar exactly once.
 - No cut leaves one pane more than three times the area of the other, except in a pane with more than
   five sides.
-- The design is made with the sharpest angle, the gap and the housing depth that you gave, and that
-  same design is passed on to be drawn and listed. The depth is from 0.1 mm to half the bar's width.
+- The design is made with the sharpest angle, the gap, the housing depth and the seed that you gave,
+  and that same design is passed on to be drawn and listed, with or without `--longest-first`. The depth
+  is from 0.1 mm to half the bar's width.
+- The lists and the drawing are given the same numbering. It has each bar exactly once, and after the
+  bars that it ends on.
+- Given the bars' lengths, the longest-first order always takes the longest bar that can be fitted, or
+  the earlier of two equal ones. If no bar is longer than one that it ends on, that's strictly from
+  longest to shortest.
 - A run that exits with 0 has no pane larger than you asked for, unless it gives the warning.
 
 Those proofs stop at the program's record of the design, which has each piece's direction, each bar's
@@ -107,6 +130,8 @@ Only tested:
   that a bar cut as the first list says fills the two housings marked for it, to within 0.25 mm.
 - That housings reject only the cuts that leave too little wood, and so leave the lattice alone where
   that's promised above.
+- That `--longest-first` chooses that order and gives it the lengths as they're listed, that each row
+  and label is printed with its bar's number, and that nothing else in the lists or the drawing changes.
 - Reading the frame, which is compared with exact arithmetic, and the words and count in the warning.
 - That the search finds a design, prefers even cuts, and keeps its best attempt. It's random, so it may
   miss a cut that exists, and another seed may do better.
