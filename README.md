@@ -82,39 +82,38 @@ About a third of the seeds for that window have such a step up, and larger windo
 down the Length column for them before you cut.
 
 ## What's proved, and what's tested
+The proofs are about the program's record of a design: each piece's direction, each bar's corners and
+supports, and each pane's corners. That the record is true of the wood, so that a bar's corners follow
+its direction and touch its supports, is only tested. So are the formulas for measuring it: lengths,
+areas, directions, places along a piece, where a bar's end cuts lie, and a housing's walls.
+
 Proved of every design:
 - Each bar ends on sides that the frame has, or on earlier bars, and adding a bar never changes an
   earlier one.
 - There's exactly one more pane than there are bars.
 - Every pane has at least three sides. Dividing one of up to six sides gives two of at most five.
-- No bar's direction is closer than the sharpest angle to that of a piece that it ends on.
-- If the directions of the frame's sides are whole degrees apart, every joint is whole degrees.
+- No joint is sharper than your limit. A frame side's direction is rounded to a hundredth of a degree,
+  so a joint on the frame can really be up to 0.005 degrees sharper than that, and than it's listed.
+- If the frame's corners are whole degrees, so is every joint.
 - Where two bars end on the same piece, on either face, their ends are at least the gap apart along it.
 - Along a bar, the cuts at its two ends are at least the gap from each other, and from any bar that
   ends on it.
 - Both edges of a bar are at least the gap long. So is every side of a pane, which keeps joints clear
   of corners, unless it's a whole side of the frame.
-- Along its piece, the whole of each housing, mouth to floor, is at least half the gap from those for
-  other bars, on either face. It's as far from a frame side's corners, and from the lines where a bar
-  enters its own supports.
-- The housings that are gathered for the second list have each end of each bar exactly once.
+- Every housing has at least half the gap of sound wood on each side, from its mouth to its floor. That's
+  measured along its piece: to another bar's housing on either face, to a frame side's corner, or to where
+  the piece enters its own support.
+- Each end of each bar has exactly one housing to be listed, and there are no others.
 - No cut leaves one pane more than three times the area of the other, except in a pane with more than
   five sides.
-- The design is made with the sharpest angle, the gap, the housing depth and the seed that you gave,
-  and that same design is passed on to be drawn and listed, with or without `--longest-first`. The depth
-  is from 0.1 mm to half the bar's width.
-- The lists and the drawing are given the same numbering. It has each bar exactly once, and after the
-  bars that it ends on.
+- These rules use the sharpest angle, the gap and the housing depth that you gave. The depth is from
+  0.1 mm to half the bar's width.
+- The lists and the drawing are given the same design and the same numbering. In either order, each bar
+  is numbered exactly once, and after the bars that it ends on.
 - Given the bars' lengths, the longest-first order always takes the longest bar that can be fitted, or
   the earlier of two equal ones. If no bar is longer than one that it ends on, that's strictly from
   longest to shortest.
-- A run that exits with 0 has no pane larger than you asked for, unless it gives the warning.
-
-Those proofs stop at the program's record of the design, which has each piece's direction, each bar's
-corners and supports, and each pane's corners. They don't show that a bar's corners follow its
-direction or touch its supports. They also trust the formulas for a length, an area, a direction, a
-place along a piece and a housing's walls. A frame side's direction is rounded to a hundredth of a
-degree, so a joint on it can be up to 0.005 degrees sharper than listed, and than your limit.
+- A run that exits with 0 has no pane with more area than you asked for, unless it gives the warning.
 
 Checked on every run: no finished pane has more than five sides.
 
@@ -132,6 +131,8 @@ Only tested:
   that's promised above.
 - That `--longest-first` chooses that order and gives it the lengths as they're listed, that each row
   and label is printed with its bar's number, and that nothing else in the lists or the drawing changes.
+- That the same options give the same design, with or without `--longest-first`, and that another seed
+  gives another. It's only proved that your seed is handed to the search.
 - Reading the frame, which is compared with exact arithmetic, and the words and count in the warning.
 - That the search finds a design, prefers even cuts, and keeps its best attempt. It's random, so it may
   miss a cut that exists, and another seed may do better.
