@@ -37,3 +37,37 @@ One small bug was found. No list or drawing was found that would spoil a piece o
    and `-a 60`, is refused with seeds 1 and 3, but not with 2. Both messages suggest another seed.
 4. **`300x400 -o x.txt > x.txt` loses the list, and exits with 0.** The owner has already said that this
    needs no refusal, and running it again gives the same list.
+
+## 2027-01-07, second review, at f0924d9
+No new bug was found. The code is as it was in the review above, so `square:389 -p 389` still gets a bar.
+
+### What was tried
+- **Building from the list.** A separate script laid the bars of 1,300 designs by the printed rows, each
+  on the pieces as it had already laid them, so that rounding could add up. The far end of a bar missed
+  its support or its mark by at most 0.23 mm, or by 0.34 mm in an irregular frame over 2 m high.
+- **Refusals,** which the first review didn't check. Of 1,500 random six-sided frames, 33 were refused
+  with exit code 1, and a search over a fine grid of cuts found none for any of them. That search did
+  find a cut in all 196 accepted frames that it was tried on. Round frames of 7 to 48 sides got a design
+  with each of 20 seeds when their sides were 52 to 70 mm. At 50.5 mm, those of 12 sides or more never did.
+- **Rule 10 at its edge.** In 563 irregular designs, a housing of exactly a third of the bar's width
+  left the panes and the warning as they were.
+- **Extremes.** 1,500 runs with tilted, needle-thin and far-off frames, from under 1 mm to hundreds of
+  metres, with joints down to 0.01 degrees and gaps down to 0.1 mm, gave no panic, and no negative or
+  non-finite number in a list. A design of 620,000 bars, housed and longest first, took 29 s.
+- **Saving.** A refused design, or a save that's cut short, leaves the earlier drawing whole. Six runs
+  saving to one file at once leave one whole drawing. Named pipes, dangling links, odd file names and a
+  closed standard output all behaved.
+- **Input and looks.** Negative corners, decimal commas, units and other ways to write a frame are read
+  rightly or refused. Drawings of chamfered, crowded, pointed and tiny frames were viewed in a browser.
+
+### For the owner to decide
+1. **The warning about large panes isn't kept with the design.** After
+   `600x900 -p 80 -o a.svg > a.txt`, neither file says that 7 panes are larger than asked, and the exit
+   code is 0. Only the terminal is told, and not which panes they are. Its advice may not help either:
+   that window warned with each of 20 seeds, at each of seven values of `--sharpest` from 10 to 90.
+2. **On a very short frame side, the dot is drawn over the name.** In the drawing for
+   `"0,0 600,0 600,890 590,900 10,900 0,890"`, it covers part of the digit in F3 and in F5. No bar ends
+   on those sides, and their neighbors' names are clear.
+3. **A list of corners that ends by repeating the first gets a puzzling refusal.**
+   `"0,0 600,0 600,900 0,900 0,0"` is refused, as NOTES.md says, but with "the frame's sides have to be
+   from 0.1 to 1000000 mm", which doesn't point to the repeated corner.
