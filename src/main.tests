@@ -847,3 +847,33 @@ test "without --longest-first, no bar is named as longer" with scenarios {
     """
   expect_butted_list("600x900 -s 36", bars)
 }
+
+// Compares each row's Length with every one above it, as the woodworker would.
+fn longer_bars_by_hand(rows: [Str]) -> List<Text> {
+  lengths = rows.map(row => row.words().get(1)?.to_float() else panic("a length was expected"))
+  var longer = List<Text>()
+  for i, row in rows {
+    if lengths[..i].any(above => lengths[i] > above) { longer.push(row.words().list()[0]) }
+  }
+
+  longer
+}
+
+test "longest first, I'm told of every bar that's longer than an earlier one, and of no other" (
+  seed: u64,
+) with scenarios {
+  set_time_limit(120s)
+
+  // Square joints give many bars of equal length.
+  window = each("300x400", "600x900", "600x900 --housing 3", "600x900 -a 90")
+  with_tool(() => {
+    run = run_command("{window} -s {seed} --longest-first -o a.svg")
+    parts = run.stdout.split_text("\n\n").map(part => part.lines())
+    longer = longer_bars_by_hand(parts[1][1..])
+    if longer.is_empty() {
+      expect parts[0].size == 1
+    } else {
+      expect parts[0][1..] == ["Longer than an earlier bar: {longer.join(", ")}"]
+    }
+  })
+}
