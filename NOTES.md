@@ -1,12 +1,7 @@
 # Notes
 
 ## Open questions about the spec
-- **With `--longest-first`, where should a bar go that's longer than a bar it ends on?** Going strictly
-  by length would list it before its support, which breaks rule 1 and the key's "Fit the bars in this
-  order". So rule 1 is kept: the bar waits until its supports are listed, and the lengths step up there.
-  Of 100 seeds, that happens in none for `300x400`, 32 for `600x900` (such as `-s 3`) and all for
-  `1200x2000`. The alternative is a list strictly by length, for cutting, with the order of assembly
-  given separately. That would change rule 1 and the key.
+None.
 
 ## Rules that must always hold
 1. I can build it in the order of the list: each bar ends on the frame or on earlier bars.
@@ -23,6 +18,7 @@
     lattice is the same as without `--housing`.
 11. A seed gives the same lattice with `--longest-first` as without it, with no bar lost or repeated.
 12. A number means the same bar in both lists and in the drawing.
+13. With `--longest-first`, I'm told of every bar that's longer than an earlier one, and of no other.
 
 ## Other rules
 - No bar can divide a frame of seven sides or more into two panes of three to five, so the first cuts
@@ -64,4 +60,4 @@
 - With `--longest-first`, each next bar is the longest of those that end only on the frame or on bars
   already listed. That goes by Length as it's listed, housed ends included, and a tie goes to the bar
   that's earlier without the option. A bar that's waiting for a support holds up no bar but those that
-  end on it, even one of its own length. There's no warning that a bar had to wait.
+  end on it, even one of its own length.

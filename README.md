@@ -78,8 +78,13 @@ bar 20 has to wait for bar 19:
      20   204.5  19 right   131.2     59  left   F2        511.7     80  left
      21   178.9  9 left      27.7     49  left   4 right   134.2     76  left
 
-About a third of the seeds for that window have such a step up, and larger windows have more. So look
-down the Length column for them before you cut.
+About a third of the seeds for that window have such a step up, and larger windows have more. So that you
+can keep stock for them, the list's second line names every bar whose Length is more than that of any one
+bar above it. An equal length doesn't count, and if there are no such bars, there's no such line.
+`600x900 -s 36 --longest-first` begins:
+
+    33 bars and 34 panes, from 7731.3 mm of wood 10 mm wide
+    Longer than an earlier bar: 8, 28
 
 ## What's proved, and what's tested
 The proofs are about the program's record of a design: each piece's direction, each bar's corners and
@@ -113,6 +118,8 @@ Proved of every design:
 - Given the bars' lengths, the longest-first order always takes the longest bar that can be fitted, or
   the earlier of two equal ones. If no bar is longer than one that it ends on, that's strictly from
   longest to shortest.
+- Given those lengths, the bars that are found to be longer than an earlier one are all such bars and no
+  others, each once and in the order of the list.
 - A run that exits with 0 has no pane with more area than you asked for, unless it gives the warning.
 
 Checked on every run: no finished pane has more than five sides.
@@ -130,7 +137,8 @@ Only tested:
 - That housings reject only the cuts that leave too little wood, and so leave the lattice alone where
   that's promised above.
 - That `--longest-first` chooses that order and gives it the lengths as they're listed, that each row
-  and label is printed with its bar's number, and that nothing else in the lists or the drawing changes.
+  and label is printed with its bar's number, that the longer bars are named on the second line, and that
+  nothing else in the lists or the drawing changes.
 - That the same options give the same design, with or without `--longest-first`, and that another seed
   gives another. It's only proved that your seed is handed to the search.
 - Reading the frame, which is compared with exact arithmetic, and the words and count in the warning.

@@ -61,7 +61,9 @@ pub fn write(work: Lattice, numbers: Numbering) -> Text {
     :right,
     :left,
   ])
-  var text = "{summary(work)}\n\n{columns}\n{key(work.joinery.housing is not none)}\n"
+  var text = "{summary(work)}\n"
+  if numbers.is_longest_first { text.add(write_longer_bars(work, numbers)) }
+  text.add("\n{columns}\n{key(work.joinery.housing is not none)}\n")
   if work.joinery.housing is some(depth) { text.add("\n{write_housings(work, numbers, depth)}") }
   text
 }
@@ -71,6 +73,12 @@ fn summary(work: Lattice) -> Text {
   counts =
     "{work.bars.size.with_noun("bar", "bars")} and {work.panes.size.with_noun("pane", "panes")}"
   "{counts}, from {total.to_fixed(1)} mm of wood {work.joinery.bar_width} mm wide"
+}
+
+// A bar that waits for a support may come far down the list, and stock has to be kept for it.
+fn write_longer_bars(work: Lattice, numbers: Numbering) -> Text {
+  names = numbers.longer_than_earlier(listed_lengths(work)).map(i => name(:bar(i), numbers))
+  if names.is_empty() { "" } else { "Longer than an earlier bar: {names.join(", ")}\n" }
 }
 
 // These are read back from the list's own cells, so that they're rounded in just the same way.

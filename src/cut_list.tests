@@ -284,7 +284,8 @@ test "new numbers change nothing in either list but the numbers and the order of
   before = write_as_laid(work).split_text("\n\n").list()
   after = write(work, numbers).split_text("\n\n").list()
   expect after.size == before.size
-  expect [0, 2, 3, 5].all(part => after[part] == before[part])
+  expect [2, 3, 5].all(part => after[part] == before[part])
+  expect after[0].cut_text("\nLonger than an earlier bar: ").0 == before[0]
 
   bars = rows_of(before[1]).map(row => renumber(row, numbers, has_bar_first: true))
   expect rows_of(after[1]) == bars.sorted_by(row => number(row.cut(' ').0))

@@ -9,6 +9,7 @@ pub type ListedLength = Decimal(1)
 pub type Numbering {
   pub readonly order: List<Size>,   // the bar at each place
   pub readonly places: List<Size>,  // the place of each bar
+  pub readonly is_longest_first: Bool,
 }
   // Each bar has a place of its own, and each place has a bar, so none is lost or repeated.
   claim @order.size == @places.size
@@ -34,9 +35,10 @@ spec fn is_before(support: Member, place: Int, places: [Size]) -> Bool {
 pub fn Numbering.as_laid(work: Lattice) -> Numbering {
   claim result.can_build(work)
   claim every place, bar in result.order { bar == place }
+  claim not result.is_longest_first
 
   in_turn: List<Size> = List.filled_by(work.bars.size, i => i)
-  Numbering { order: in_turn, places: in_turn }
+  Numbering { order: in_turn, places: in_turn, is_longest_first: false }
 }
 
 // The list is also the order of assembly, and a bar may be longer than one that it ends on. So each
@@ -46,6 +48,7 @@ pub fn Numbering.longest_first(work: Lattice, lengths: [ListedLength]) -> Number
 
   claim result.can_build(work)
   claim result.holds_none_back(work, lengths)
+  claim result.is_longest_first
 
   // So unless a bar is longer than a support, the whole list goes from longest to shortest.
   claim if has_long_supports(work, lengths) {
@@ -96,9 +99,39 @@ pub fn Numbering.longest_first(work: Lattice, lengths: [ListedLength]) -> Number
   }
 
   proof none_is_left_waiting(work, is_listed, count)
-  numbers = Numbering { order, places }
+  numbers = Numbering { order, places, is_longest_first: true }
   proof none_has_to_wait(numbers, work, lengths, count)
   numbers
+}
+
+// Returns the bars that are longer than one that's listed before them.
+pub fn Numbering.longer_than_earlier(self, lengths: [ListedLength]) -> List<Size> {
+  require lengths.size == @order.size
+
+  claim every bar in result { bar < lengths.size }
+  claim every place, bar in @order { result.has(bar) == @has_shorter_before(place, lengths) }
+
+  // They're in the order of the list, so none comes twice.
+  claim every i in 1..result.size { @places[result[i - 1]] < @places[result[i]] }
+
+  var longer = List<Size>(), shortest_at = 0
+  for place, bar in @order {
+    invariant shortest_at == 0 or shortest_at < place
+    invariant every earlier in 0..place { lengths[@order[shortest_at]] <= lengths[@order[earlier]] }
+    invariant every found in longer { found < lengths.size and @places[found] < place }
+    invariant every i in 1..longer.size { @places[longer[i - 1]] < @places[longer[i]] }
+    invariant every done in 0..place {
+      longer.has(@order[done]) == @has_shorter_before(done, lengths)
+    }
+
+    if lengths[bar] > lengths[@order[shortest_at]] { longer.push(bar) } else { shortest_at = place }
+  }
+
+  longer
+}
+
+spec fn Numbering.has_shorter_before(self, place: Int, lengths: [ListedLength]) -> Bool {
+  any earlier in 0..place { lengths[@order[earlier]] < lengths[@order[place]] }
 }
 
 // A bar is only listed ahead of one that outranks it if that one can't be fitted yet.

@@ -40,6 +40,12 @@ test "a bar that's waiting doesn't hold up another of its length" {
   expect order_for([100, 400, 300, 50, 50, 300]) == [1, 5, 0, 2, 3, 4]
 }
 
+test "a bar is longer than an earlier one if any above it is shorter, and not if it's equal" {
+  numbers = Numbering.as_laid(six_bars())
+  expect numbers.longer_than_earlier([400, 200, 300, 250, 200, 200.1]) == [2, 3, 5]
+  expect numbers.longer_than_earlier([400, 400, 300, 300, 200, 100]) == []
+}
+
 // Hunts through all the bars for each next one, as the woodworker did.
 fn order_by_hand(work: Lattice, lengths: [ListedLength]) -> List<Size> {
   var listed = List<Size>()

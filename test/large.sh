@@ -20,6 +20,12 @@ awk '/^ *[0-9]+  / {
   if ($1 != ++row || $3 + 0 >= row || ends_on + 0 >= row) exit 1
 }' longest.txt
 
+# The second line names each bar that's longer than the shortest above it.
+test "$(sed -n 2p longest.txt)" = "$(awk '/^ *[0-9]+  / {
+  if ($1 == 1 || $2 <= shortest) shortest = $2
+  else printf "%s%s", (named++ ? ", " : "Longer than an earlier bar: "), $1
+}' longest.txt)"
+
 # Each long side of this strip has thousands of housings, and every cut is checked against them.
 timeout 60 "$PROGRAM" 1000000x200 --housing 3 -o large.svg > large.txt
 bars=$(count_polygons bars)
