@@ -135,3 +135,55 @@ test "new numbers change nothing in the drawing but the bars' labels" (seed: u64
   expect draw(work, numbers, has_labels: true).text() == expected.replace("#</text>", "</text>")
   expect draw(work, numbers, has_labels: false).text() == draw_as_laid(work, false).text()
 }
+
+// A piece's marks, as they're read from the drawing. `underline` has that line's corners, if any.
+data Label { name: Text, middle: Point, turn: Point, size: F64, underline: List<Point> }
+
+fn attribute(element: Str, name: Str) -> F64 {
+  between(element, " {name}=\"", "\"").to_float() else panic("a number was expected")
+}
+
+fn read_origin(element: Str) -> Point { read_point(between(element, "translate(", ")")) }
+
+// Returns the unit vector along the element's own x axis.
+fn read_turn(element: Str) -> Point {
+  degrees = between(element, "rotate(", ")").to_float() else panic("an angle was expected")
+  point(degrees.to_radians().cos(), degrees.to_radians().sin())
+}
+
+fn line_corners(line: Str) -> List<Point> {
+  half = point(0, attribute(line, "stroke-width") / 2.0)
+  from = point(attribute(line, "x1"), attribute(line, "y1"))
+  to = point(attribute(line, "x2"), attribute(line, "y2"))
+  [from - half, to - half, to + half, from + half].map(
+    corner => read_origin(line) + corner.rotate(read_turn(line))
+  )
+}
+
+fn read_labels(svg: Str) -> List<Label> {
+  between(svg, "<g id=\"labels\"", "</g>").split_text("<circle").list()[1..].map(marks => {
+    elements = marks.lines()
+    text = elements[1]
+    Label {
+      name: between(text, ">", "<"),
+      middle: read_origin(text),
+      turn: read_turn(text),
+      size: attribute(text, "font-size"),
+      underline: elements[2..].flat_map(line => line_corners(line)),
+    }
+  })
+}
+
+// Designs a window as the command does by default.
+fn usual_design(shape: Str, seed: u64) -> Lattice {
+  cracking.design(frame.parse(shape), Joinery { ..joinery, sharpest: 35 }, 130.0, seed)
+}
+
+test "6 and 9 are underlined, like each number that reads as a number upside down" {
+  work = usual_design("600x900", 35)
+  labels = read_labels(draw_as_laid(work, has_labels: true).text())
+  expect labels.size > 4 + 26
+  expect labels.filter(found => not found.underline.is_empty()).map(found => found.name)
+    == ["1", "6", "8", "9", "10", "11", "16", "18", "19"]
+  expect not draw_as_laid(work, has_labels: false).text().contains("<line")
+}
