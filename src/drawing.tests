@@ -1,3 +1,4 @@
+import random
 import ./cracking
 import ./frame
 import ./lattice { Joinery }
@@ -137,7 +138,14 @@ test "new numbers change nothing in the drawing but the bars' labels" (seed: u64
 }
 
 // A piece's marks, as they're read from the drawing. `underline` has that line's corners, if any.
-data Label { name: Text, middle: Point, turn: Point, size: F64, underline: List<Point> }
+data Label {
+  name: Text,
+  middle: Point,
+  turn: Point,
+  size: F64,
+  baseline: F64,
+  underline: List<Point>,
+}
 
 fn attribute(element: Str, name: Str) -> F64 {
   between(element, " {name}=\"", "\"").to_float() else panic("a number was expected")
@@ -169,6 +177,7 @@ fn read_labels(svg: Str) -> List<Label> {
       middle: read_origin(text),
       turn: read_turn(text),
       size: attribute(text, "font-size"),
+      baseline: attribute(text, "y"),
       underline: elements[2..].flat_map(line => line_corners(line)),
     }
   })
@@ -186,4 +195,89 @@ test "6 and 9 are underlined, like each number that reads as a number upside dow
   expect labels.filter(found => not found.underline.is_empty()).map(found => found.name)
     == ["1", "6", "8", "9", "10", "11", "16", "18", "19"]
   expect not draw_as_laid(work, has_labels: false).text().contains("<line")
+}
+
+// DejaVu Sans is among the widest of the usual sans-serif fonts. These are in font sizes.
+const digit_width = 0.636
+const digit_depth = 0.015
+
+// Returns where a point lies from the name's middle, with x along the name and y down it.
+fn Label.locate(self, p: Point) -> Point { point(@turn.dot(p - @middle), @turn.cross(p - @middle)) }
+
+fn Label.half_width(self) -> F64 { F64(@name.size) * digit_width * @size / 2.0 }
+
+type Tenths = Int where 1 <= it <= 300
+type Sharpest = Int where 1 <= it <= 90
+
+// A frame with one corner cut off, and bars laid at random. The search would avoid the stubby and
+// wedge-shaped bars that this gives, but may have to use them. Lengths are in tenths of a mm.
+data Scatter { bar_width: Tenths, gap: Tenths, chamfer: Tenths, sharpest: Sharpest, seed: u64 }
+
+fn Scatter.lay(self) -> Lattice {
+  (bar_width, gap, chamfer) = (F64(@bar_width) / 10.0, F64(@gap) / 10.0, F64(@chamfer) / 10.0)
+  side = 25.0 * (bar_width + gap) + chamfer
+  window = frame.parse("0,0 {side},0 {side},{side} {chamfer},{side} 0,{side - chamfer}")
+  var work = Lattice(window, Joinery { bar_width, sharpest: geometry.Degrees(@sharpest), gap })
+  var rng = random.new(@seed)
+  for _ in 0..3000 {
+    at = rng.below(work.panes.size)
+    corners = work.panes[at].corners()
+    through = geometry.centroid(corners).mix(corners[rng.below(corners.size)], rng.float())
+    work.add_bar(at, Cut { through, heading: geometry.Degrees(rng.below(180)) }) catch _ {
+      continue
+    }
+  }
+
+  work
+}
+
+// Returns what the name reads as when it's upside down, if that's a number.
+fn upside_down(name: Str) -> Text? {
+  var turned = ""
+  for digit in name.char_list().reversed() {
+    turned.push_char(match digit {
+      '0' | '1' | '8' => digit
+      '6' => '9'
+      '9' => '6'
+      else => return none
+    })
+  }
+
+  turned
+}
+
+// In the drawing, y runs down, so a bar's corners run the other way around.
+fn is_on_bar(p: Point, bar: [Point]) -> Bool {
+  every i in 0..4 { (bar[(i + 1) % 4] - bar[i]).cross(p - bar[i]) < 0.0 }
+}
+
+fn expect_underlines(work: Lattice, numbers: Numbering) {
+  svg = draw(work, numbers, has_labels: true).text()
+  (labels, bars, sides) = (read_labels(svg), polygons(svg, "bars"), work.window.corners.size)
+  expect labels.size == sides + bars.size
+  for i, found in labels {
+    expect found.underline.is_empty() == (upside_down(found.name) is none)
+    for corner in found.underline {
+      expect is_on_bar(corner, bars[i - sides])
+
+      // It's just below the digits, and about as long as they are. The drawing rounds to 0.001.
+      at = found.locate(corner)
+      expect digit_depth * found.size - 0.002 < at.y - found.baseline < 0.2 * found.size + 0.002
+      expect at.x.abs().is_near(found.half_width(), 0.1 * found.size + 0.002)
+    }
+
+    if found.underline is [left, right, below, _] {
+      expect found.locate(left).x < 0.0 < found.locate(right).x
+      expect found.locate(below).y > found.locate(right).y
+    }
+  }
+}
+
+test "just the labels that read as a number upside down are underlined, each within its bar" (
+  scatter: Scatter,
+) {
+  set_time_limit(120s)
+  work = scatter.lay()
+  expect_underlines(work, Numbering.as_laid(work))
+  expect_underlines(work, Numbering.longest_first(work, cut_list.listed_lengths(work)))
 }
