@@ -19,6 +19,7 @@ None.
 11. A seed gives the same lattice with `--longest-first` as without it, with no bar lost or repeated.
 12. A number means the same bar in both lists and in the drawing.
 13. With `--longest-first`, I'm told of every bar that's longer than an earlier one, and of no other.
+14. No bar's label can be taken for another's upside down.
 
 ## Other rules
 - No bar can divide a frame of seven sides or more into two panes of three to five, so the first cuts
@@ -61,3 +62,5 @@ None.
   already listed. That goes by Length as it's listed, housed ends included, and a tie goes to the bar
   that's earlier without the option. A bar that's waiting for a support holds up no bar but those that
   end on it, even one of its own length.
+- If a bar's slanted end would cut across its underline, its number, line and dot are drawn smaller,
+  until the line is within the bar. That goes by the butted bar, so housings don't change the labels.

@@ -45,6 +45,11 @@ a minute and 1.1 GB.
 A bar can only end on a side that has room for its width and two gaps, which is 50 mm by default. So
 give a curve as sides that are somewhat longer than that.
 
+## The drawing
+Each piece has its name in its middle, and a dot near its start. A bar's number is underlined if it's made
+only of the digits 0, 1, 6, 8 and 9, so that you can tell 6 from 9 however they're turned. The line lies
+within the bar.
+
 ## Housed joints
 With `--housing 3`, each end of each bar is let 3 mm into a slot across its support. The lengths then
 include both housed ends, the drawing shows each bar as it's cut, and a second list says how to mark
@@ -132,6 +137,7 @@ Only tested:
 - That rectangles and the regular shapes do have corners of whole degrees.
 - That a bar cut and placed as the list says lies within 0.2 mm of the design, in windows of ordinary
   size, and that the drawing shows that design, with each name on its own piece.
+- That just the numbers that could be misread upside down are underlined, each within its bar.
 - That housed ends are as deep as you asked, that the second list's rows are right and in order, and
   that a bar cut as the first list says fills the two housings marked for it, to within 0.25 mm.
 - That housings reject only the cuts that leave too little wood, and so leave the lattice alone where

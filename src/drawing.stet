@@ -1,7 +1,7 @@
 // The design as an SVG picture at full size, so that a print of it can be built on.
 import markup
 import ./cut_list
-import ./geometry { Point, point }
+import ./geometry { Degrees, Point, point }
 import ./housing
 import ./lattice { Lattice }
 import ./numbering { Numbering }
@@ -20,6 +20,15 @@ const ice: List<Text> = [
 // These are in bar widths. The user only gives the frame's opening, so its width is for show.
 const frame_width = 2.5
 const margin = 6.0
+
+// These are in font sizes. The viewer chooses the font, so a character is as wide as in a wide one.
+const character_width = 0.64
+const baseline = 0.36
+const underline_depth = 0.445  // This is from the name's middle to the line's, like `baseline`.
+const underline_thickness = 0.06
+
+// Numbers are written to 0.001 mm, which can bring two marks up to this much closer.
+const rounding = 0.004
 
 // The picture's top left corner, in the frame's coordinates. In SVG, y runs down.
 data Sheet { origin: Point, bar_width: F64 }
@@ -86,8 +95,9 @@ fn draw_labels(work: Lattice, numbers: Numbering, sheet: Sheet) -> Html {
   }
 
   for i, bar in work.bars {
-    (from, to) = (bar.start.middle(), bar.end.middle())
-    labels.push(label(sheet, cut_list.name(:bar(i), numbers), from, to, 0.95 * sheet.bar_width))
+    name = cut_list.name(:bar(i), numbers)
+    size = min(0.95 * sheet.bar_width, room_for_underline(name, bar))
+    labels.push(label(sheet, name, bar.start.middle(), bar.end.middle(), size))
   }
 
   """
@@ -100,11 +110,57 @@ fn draw_labels(work: Lattice, numbers: Numbering, sheet: Sheet) -> Html {
 // Writes a member's name halfway along its centre line, and puts a dot near its start.
 fn label(sheet: Sheet, name: Str, from: Point, to: Point, size: F64) -> Html {
   dot = from.mix(to, min(size / (to - from).length(), 0.2))
-  heading = geometry.heading_between(from, to)
-  upright_turn = if heading > 90 { 180 - heading } else { -heading }
+  placing = "translate({sheet.place(from.mix(to, 0.5))}) rotate({upright_turn(from, to)})"
+  line: Html = if is_underlined(name) { underline(name, placing, size) } else { "" }
   """
     <circle transform="translate({sheet.place(dot)})" r="{number(0.2 * size)}"/>
-    <text transform="translate({sheet.place(from.mix(to, 0.5))}) rotate({upright_turn})" y="{number(0.36 * size)}" font-size="{number(size)}">{name}</text>
+    <text transform="{placing}" y="{number(baseline * size)}" font-size="{number(size)}">{name}</text>
+    {line}
+    """
+}
+
+// Returns how far a name is turned clockwise, so as to run along its piece and not be upside down.
+fn upright_turn(from: Point, to: Point) -> Degrees {
+  heading = geometry.heading_between(from, to)
+  if heading > 90 { 180 - heading } else { -heading }
+}
+
+// This is in font sizes.
+fn half_width(name: Str) -> F64 { F64(name.size) * character_width / 2.0 }
+
+// These are the digits that still read as digits when they're upside down.
+fn is_underlined(name: Str) -> Bool {
+  name.bytes.all(digit => digit is '0' | '1' | '6' | '8' | '9')
+}
+
+// A font's own underline may be too low to stay on the bar, so this draws one.
+fn underline(name: Str, placing: Str, size: F64) -> Html {
+  (x, y) = (number(half_width(name) * size), number(underline_depth * size))
+  """
+    <line transform="{placing}" x1="-{x}" y1="{y}" x2="{x}" y2="{y}" stroke="{label_ink}" stroke-width="{number(underline_thickness * size)}"/>
 
     """
+}
+
+// Returns the largest font size at which the name's underline, if any, lies within the bar. On a
+// short bar, a slanted end may cut across where it would go.
+fn room_for_underline(name: Str, bar: Bar) -> F64 {
+  var largest = F64.infinity()
+  if not is_underlined(name) { return largest }
+
+  (from, to) = (bar.start.middle(), bar.end.middle())
+  radians = F64(upright_turn(from, to)).to_radians()
+  along = point(radians.cos(), -radians.sin())
+  down = -along.perpendicular()
+  corners = bar.corners()
+  for i, corner in corners {
+    outward = -(corners[(i + 1) % corners.size] - corner).normalize_or_zero().perpendicular()
+    room = (corner - from.mix(to, 0.5)).dot(outward) - rounding
+    reach = underline_depth * down.dot(outward)
+      + underline_thickness / 2.0 * down.dot(outward).abs()
+      + half_width(name) * along.dot(outward).abs()
+    if reach > 0.0 { largest = min(largest, room / reach) }
+  }
+
+  largest
 }

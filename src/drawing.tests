@@ -26,6 +26,10 @@ fn polygons(svg: Str, group: Str) -> List<List<Point>> {
   })
 }
 
+fn without_underlines(svg: Str) -> Text {
+  svg.lines().filter(line => not line.starts_with("<line ")).join("\n")
+}
+
 test "the drawing is the design at full size, the right way up" (seed: u64) {
   work = cracking.design(frame.parse("-100,50 500,50 400,450 0,350"), joinery, 130.0, seed)
   svg = draw_as_laid(work, has_labels: true).text()
@@ -74,7 +78,7 @@ test "every name in the list is on its own piece, with the dot toward its start"
     pieces.push(("{i + 1}", bar[0].mix(bar[1], 0.5), bar[2].mix(bar[3], 0.5)))
   }
 
-  lines = between(svg, "<g id=\"labels\"", "</g>").lines()[1..]
+  lines = between(without_underlines(svg), "<g id=\"labels\"", "</g>").lines()[1..]
   expect lines.size == 2 * pieces.size
   for i, (name, from, to) in pieces {
     dot = read_point(between(lines[2 * i], "translate(", ")"))
@@ -133,7 +137,8 @@ test "new numbers change nothing in the drawing but the bars' labels" (seed: u64
     expected = expected.replace(">{bar + 1}</text>", ">{place + 1}#</text>")
   }
 
-  expect draw(work, numbers, has_labels: true).text() == expected.replace("#</text>", "</text>")
+  expect without_underlines(draw(work, numbers, has_labels: true).text())
+    == without_underlines(expected.replace("#</text>", "</text>"))
   expect draw(work, numbers, has_labels: false).text() == draw_as_laid(work, false).text()
 }
 
@@ -251,8 +256,13 @@ fn is_on_bar(p: Point, bar: [Point]) -> Bool {
   every i in 0..4 { (bar[(i + 1) % 4] - bar[i]).cross(p - bar[i]) < 0.0 }
 }
 
-fn expect_underlines(work: Lattice, numbers: Numbering) {
-  svg = draw(work, numbers, has_labels: true).text()
+fn in_either_order(work: Lattice) -> Numbering {
+  if each(false, true) { return Numbering.as_laid(work) }
+  Numbering.longest_first(work, cut_list.listed_lengths(work))
+}
+
+fn expect_underlines(work: Lattice) {
+  svg = draw(work, in_either_order(work), has_labels: true).text()
   (labels, bars, sides) = (read_labels(svg), polygons(svg, "bars"), work.window.corners.size)
   expect labels.size == sides + bars.size
   for i, found in labels {
@@ -277,7 +287,10 @@ test "just the labels that read as a number upside down are underlined, each wit
   scatter: Scatter,
 ) {
   set_time_limit(120s)
-  work = scatter.lay()
-  expect_underlines(work, Numbering.as_laid(work))
-  expect_underlines(work, Numbering.longest_first(work, cut_list.listed_lengths(work)))
+  expect_underlines(scatter.lay())
+}
+
+test "an underline stays within a stubby bar whose end slants across its upper corner" {
+  scatter = Scatter { bar_width: 32, gap: 6, chamfer: 1, sharpest: 52, seed: 0 }
+  expect_underlines(scatter.lay())
 }
