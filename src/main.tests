@@ -877,3 +877,29 @@ test "longest first, I'm told of every bar that's longer than an earlier one, an
     }
   })
 }
+
+test "a frame of exactly the pane size isn't divided" with scenarios {
+  window = each("square:389 -p 389", "389x389 -p 389", "86.8x195.3 -p 130.2")
+  bars = """
+    0 bars and 1 pane, from 0.0 mm of wood 10 mm wide
+
+    Bar  Length  Starts on  At  Angle  Tip  Ends on  At  Angle  Tip
+    """
+  expect_butted_list(window, bars)
+}
+
+test "nor is it warned of if no bar would fit" with scenarios {
+  with_tool(() => {
+    expect run_command("square:389 -p 389 -w 150 -o a.svg").stderr == ""
+  })
+}
+
+test "a frame that's a tenth of a millimetre larger is divided" with scenarios {
+  bars = """
+    1 bar and 2 panes, from 450.4 mm of wood 10 mm wide
+
+    Bar  Length  Starts on    At  Angle  Tip   Ends on    At  Angle  Tip
+      1   450.4  F1         75.9     61  left  F3       97.4     61  right
+    """
+  expect_butted_list("389x389.1 -p 389", bars)
+}
