@@ -45,6 +45,11 @@ pub fn design(window: Frame, joinery: Joinery, pane_size: Length, seed: u64) -> 
     work.consider(at, cut) returns division and is_fair(work.panes[at], division)
   }
 
+  // A pane of three to five sides is only divided if it's too large by more than rounding could be.
+  claim before Lattice.add_bar(work, at, _) {
+    work.panes[at].sides.size > 5 or work.panes[at].area() > pane_size * pane_size * 1.000001
+  }
+
   // A pane with too many sides may doom the attempt, so no work goes into others while one is left.
   claim before Lattice.add_bar(work, at, _) {
     work.panes[at].sides.size > 5 or every opening in work.panes { opening.sides.size <= 5 }

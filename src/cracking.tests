@@ -358,6 +358,58 @@ test "a frame that's already small enough gets no bars" {
   expect cracked("100x100", usual, 100.0, 1).bars.is_empty()
 }
 
+// These lengths are in hundredths of a millimetre, which Ints hold exactly and floats don't.
+fn millimetres(hundredths: Int) -> F64 { F64(hundredths) / 100.0 }
+
+type Factor = Int where 1 <= it <= 30
+type Scale = Int where 1 <= it <= 100
+type Offset = Int where -95_000_000 <= it <= 95_000_000
+
+fn outline_text(origin: (Int, Int), corners: [(Int, Int)]) -> Text {
+  corners.map(((x, y)) => "{millimetres(origin.0 + x)},{millimetres(origin.1 + y)}").join(" ")
+}
+
+// Each of these frames has the area of this rectangle, whose sides are whole tenths.
+fn frames_with_area(width: Int, height: Int, origin: (Int, Int)) -> List<Text> {
+  along = (width * 4 / 5, width * 3 / 5)
+  up = (-height * 3 / 5, height * 4 / 5)
+  var frames: List<Text> = [
+    "{millimetres(width)}x{millimetres(height)}",
+    outline_text(origin, [(0, 0), (0, height), (width, height), (width, 0)]),
+    outline_text(origin, [(0, 0), along, (along.0 + up.0, along.1 + up.1), up]),
+    outline_text(origin, [(0, 0), (2 * width, 0), (0, height)]),
+  ]
+  if width == height { frames.push("square:{millimetres(width)}") }
+  frames
+}
+
+test "a pane of exactly the area asked for isn't too large, however the frame is written" (
+  a: Factor,
+  b: Factor,
+  scale: Scale,
+  origin: (Offset, Offset),
+) {
+  unit = 10 * scale
+  (width, height, pane_size) = (a * a * unit, b * b * unit, millimetres(a * b * unit))
+  for text in frames_with_area(width, height, origin) {
+    work = design(frame.parse(text), usual, pane_size, 1)
+    expect (work.bars.size, count_too_large(work, pane_size)) == (0, 0)
+  }
+
+  for text in frames_with_area(width, height + 10, origin) {
+    expect count_too_large(Lattice(frame.parse(text), usual), pane_size) == 1
+  }
+}
+
+test "asking for just the size of its largest pane gives the same lattice" (seed: u64) {
+  work = cracked("300x400", usual, 130.0, seed)
+  if count_too_large(work, 130.0) > 0 { return }
+
+  // That pane is now too large by a billionth, which is no reason to divide it or to start again.
+  pane_size = (largest_pane(work) * (1.0 - 1e-9)).sqrt()
+  expect design(work.window, usual, pane_size, seed).bars == work.bars
+}
+
 // Returns a frame that's close to a circle.
 fn round_frame(sides: Size, radius: F64 = 450.0) -> Frame {
   Frame(List.filled_by(sides, i => {

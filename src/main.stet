@@ -97,6 +97,13 @@ fn main() -> u8 {
     }
   }
 
+  // And it only warns of panes that are too large by more than rounding could be.
+  claim before warn_of_large_panes(count) {
+    any cracking.design(_, _, pane_size, _) returned made {
+      0 < count == made.panes.count(opening => opening.area() > pane_size * pane_size * 1.000001)
+    }
+  }
+
   options = cli.read<Options>("ice-lattice") catch e { return cli.report(e) }
   window = frame.parse(options.frame) catch e { return report(2, e.message) }
   joinery = Joinery {
