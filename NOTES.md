@@ -10,7 +10,8 @@ None.
 4. No joint is sharper than I can cut.
 5. No joint crowds another.
 6. Bars that I cut as the list says fit, without gaps or overlaps, and make the lattice in the drawing.
-7. No pane is larger than I asked for, unless I'm told so.
+7. No pane is larger than I asked for, unless I'm told so. An excess of up to a millionth of that area
+   counts as none.
 8. Every housing has at least half the gap of sound wood on each side of it.
 9. Each end of each bar has exactly one housing, and pieces cut and marked as the two lists say fit
    together and make the lattice in the drawing.
@@ -20,6 +21,7 @@ None.
 12. A number means the same bar in both lists and in the drawing.
 13. With `--longest-first`, I'm told of every bar that's longer than an earlier one, and of no other.
 14. No bar's label can be taken for another's upside down.
+15. A pane of three to five sides is divided, or warned of, only if it's larger than I asked for.
 
 ## Other rules
 - No bar can divide a frame of seven sides or more into two panes of three to five, so the first cuts

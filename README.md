@@ -37,6 +37,9 @@ Lengths are in millimetres. The frame is its clear opening, given as width by he
 | `--longest-first` | number the bars from longest to shortest, but each after those it ends on | |
 | `--no-labels` | leave the numbers and dots out of the drawing | |
 
+A pane of exactly the area that you asked for isn't too large. To allow for rounding, an excess of up to a
+millionth of that area counts as none.
+
 If no cut is found for a pane that's too large, it stays whole, and you get the design with a warning.
 The exit code is 1 if no way is found to bring every pane down to five sides, 2 for a bad option, and 3
 if output can't be written. A design of 30,000 bars takes about a second, and one of 700,000 takes half
@@ -125,7 +128,10 @@ Proved of every design:
   longest to shortest.
 - Given those lengths, the bars that are found to be longer than an earlier one are all such bars and no
   others, each once and in the order of the list.
-- A run that exits with 0 has no pane with more area than you asked for, unless it gives the warning.
+- A run that exits with 0 has no pane that's over a millionth larger than you asked for, unless it gives
+  the warning.
+- A pane of three to five sides is only divided if it's larger than that, and the warning is only given
+  if there are such panes, with their count.
 
 Checked on every run: no finished pane has more than five sides.
 
@@ -147,6 +153,7 @@ Only tested:
   nothing else in the lists or the drawing changes.
 - That the same options give the same design, with or without `--longest-first`, and that another seed
   gives another. It's only proved that your seed is handed to the search.
-- Reading the frame, which is compared with exact arithmetic, and the words and count in the warning.
+- Reading the frame, which is compared with exact arithmetic, and the words of the warning.
+- That a frame of exactly the area that you asked for is measured to within that millionth.
 - That the search finds a design, prefers even cuts, and keeps its best attempt. It's random, so it may
   miss a cut that exists, and another seed may do better.

@@ -16,6 +16,9 @@ const max_area_ratio = 3.0
 // A bar that's within this many degrees of square to a side, or parallel to it, looks planned.
 const regular_within = 20.0
 
+// Rounding can make an area a hair too high, so an excess of up to this fraction counts as none.
+const area_tolerance = 1e-6
+
 const max_attempts = 40
 
 // Within an attempt, these limit the tries to free a pane that's stuck with too many sides.
@@ -67,14 +70,14 @@ pub fn design(window: Frame, joinery: Joinery, pane_size: Length, seed: u64) -> 
       least_area = area
     }
 
-    if least_area <= pane_size * pane_size or bars_tried > bars_worth_retrying { break }
+    if least_area <= max_area(pane_size) or bars_tried > bars_worth_retrying { break }
   }
 
   best else fail TooManySides {}
 }
 
 pub fn count_too_large(work: Lattice, pane_size: Length) -> Int {
-  claim (result == 0) == every opening in work.panes { not opening.area() > pane_size * pane_size }
+  claim result == work.panes.count(opening => opening.area() > pane_size * pane_size * 1.000001)
 
   work.panes.count(opening => is_too_large(opening, pane_size))
 }
@@ -85,7 +88,9 @@ fn largest_area(work: Lattice) -> F64 {
   largest
 }
 
-fn is_too_large(opening: Pane, pane_size: Length) -> Bool { opening.area() > pane_size * pane_size }
+fn max_area(pane_size: Length) -> F64 { pane_size * pane_size * (1.0 + area_tolerance) }
+
+fn is_too_large(opening: Pane, pane_size: Length) -> Bool { opening.area() > max_area(pane_size) }
 
 fn has_too_many_sides(opening: Pane) -> Bool { opening.sides.size > lattice.max_sides }
 

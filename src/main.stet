@@ -93,7 +93,7 @@ fn main() -> u8 {
   // A run that succeeds has no pane that's larger than asked, unless it warns of that.
   claim if result == 0 and not warn_of_large_panes called {
     every cracking.design(_, _, pane_size, _) returned made {
-      every opening in made.panes { not opening.area() > pane_size * pane_size }
+      every opening in made.panes { not opening.area() > pane_size * pane_size * 1.000001 }
     }
   }
 

@@ -894,6 +894,13 @@ test "nor is it warned of if no bar would fit" with scenarios {
   })
 }
 
+test "an excess of over a millionth of the area is warned of" with scenarios {
+  with_tool(() => {
+    expect run_command("1000x1000.0009 -w 600 -p 1000 -o a.svg").stderr == ""
+    expect run_command("1000x1000.0011 -w 600 -p 1000 -o a.svg").stderr.contains("1 pane is larger")
+  })
+}
+
 test "a frame that's a tenth of a millimetre larger is divided" with scenarios {
   bars = """
     1 bar and 2 panes, from 450.4 mm of wood 10 mm wide
