@@ -910,3 +910,26 @@ test "a frame that's a tenth of a millimetre larger is divided" with scenarios {
     """
   expect_butted_list("389x389.1 -p 389", bars)
 }
+
+test "a closed outline gives the list and the drawing of its other corners" with scenarios {
+  (closed, open) = each(
+    ("'0,0 600,0 600,900 0,900 0,0'", "600x900"),
+    ("'0,0 0,400 300,400 300,0 0.0,0'", "300x400"),
+    ("'0,0 300,0 150,400 -0,0e0'", "'0,0 300,0 150,400'"),
+  )
+  with_tool(() => {
+    run = run_command("{closed} -o closed.svg")
+    expect run.exit_code == 0
+    expect run == run_command("{open} -o open.svg")
+    expect read_file("closed.svg") == read_file("open.svg")
+  })
+}
+
+test "any other corner that's the same as its neighbor is refused as repeated" with scenarios {
+  outline = each("0,0 600,0 600,0 600,900 0,900", "0,0 600,0 600,900 0,900 0,0 0,0")
+  with_tool(() => {
+    run = run_command("'{outline}' -o a.svg")
+    expect run.exit_code == 2 and run.stdout == "" and run.stderr.contains("repeated")
+    expect read_file("a.svg") is none
+  })
+}
