@@ -73,6 +73,17 @@ fn turns(corners: [Tenths]) -> Set<Int> {
   found
 }
 
+fn in_millimetres(corners: [Tenths]) -> List<Point> {
+  corners.map(((x, y)) => point(F64(x) / 10.0, F64(y) / 10.0))
+}
+
+fn written(points: [Point]) -> Text { points.map(p => "{p.x},{p.y}").join(" ") }
+
+fn without_closing_corner(corners: [Tenths]) -> List<Tenths> {
+  last = corners.size - 1
+  if corners[last] == corners[0] { corners[..last] } else { corners }
+}
+
 test "corners are accepted just when exact arithmetic finds them convex" (
   origin: (Origin, Origin),
   step: (Step, Step),
@@ -85,12 +96,44 @@ test "corners are accepted just when exact arithmetic finds them convex" (
       (origin.0 + step.0 * rng.below(4), origin.1 + step.1 * rng.below(4))
     })
 
-    points = corners.map(((x, y)) => point(F64(x) / 10.0, F64(y) / 10.0))
-    text = points.map(p => "{p.x},{p.y}").join(" ")
-    match turns(corners).keys() {
+    text = written(in_millimetres(corners))
+    kept = without_closing_corner(corners)
+    points = in_millimetres(kept)
+    match turns(kept).keys() {
       [1] => expect parse(text).corners == points
       [-1] => expect parse(text).corners == [points[0]] + points[1..].reversed()
       else => expect parse(text) fails _
     }
   }
+}
+
+// These give frames that are sound, dented, too long in a side or too far out.
+type Spot = Int where 0 <= it <= 5
+type Outline = List<Spot> where 1 <= it.size <= 7
+
+const spots: List<Tenths> = [
+  (0, 0),
+  (6000, 0),
+  (6000, 9000),
+  (0, 9000),
+  (-9_999_999, 1),
+  (0, 10_000_001),
+]
+
+test "a refusal says that a corner is repeated just when one is, and is otherwise that of the rest" (
+  outline: Outline,
+) {
+  corners = (outline + outline[..each(0, 1)]).map(spot => spots[spot])
+  kept = without_closing_corner(corners)
+  has_repeat = kept.size > 1 and any i in 0..kept.size { kept[i] == kept[(i + 1) % kept.size] }
+  window = parse(written(in_millimetres(corners))) catch e {
+    expect e.message.contains("repeated") == has_repeat
+    if not has_repeat {
+      expect Frame(in_millimetres(kept)) fails other and other == e
+    }
+
+    return
+  }
+
+  expect not has_repeat and window.corners == Frame(in_millimetres(kept)).corners
 }
