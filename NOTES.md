@@ -38,7 +38,10 @@ None.
 - Sizes are from 0.1 mm, which is the list's precision, to 1 km, which keeps rounding far below that.
   The number of bars has no limit.
 - A frame's corners may run either way around. F1 starts at the first, and the sides are numbered
-  counterclockwise. A repeated corner, or three in a line to within a nanometre, is refused.
+  counterclockwise. Three in a line, to within a nanometre, are refused.
+- Two corners are the same point only if their numbers are equal, as `0,0` and `0.0,0` are. A last corner
+  that's just near the first is kept. If neighbors are the same, that's reported before any other fault
+  in the frame's shape or size.
 - The frame's own corners may be sharper, and its sides shorter, than a bar's joints may be.
 - A bar starts at its lower end, or at its left end if it's level.
 - Both edges of a bar are at least the gap long, and so is the wood between a joint and a corner.

@@ -25,6 +25,9 @@ Lengths are in millimetres. The frame is its clear opening, given as width by he
     out/ice-lattice octagon:800 -w 8 -p 110 -a 45 --no-labels -o octagon.svg > octagon.txt
     out/ice-lattice "0,0 500,0 500,400 250,600 0,400" -s 2 -o gable.svg > gable.txt
 
+If the last corner is the same point as the first, it's dropped, once. Any other corner that's the same as
+its neighbor is refused as repeated.
+
 | Option | Meaning | Default |
 |-|-|-|
 | `-o`, `--out` | where to save the drawing | required |
@@ -153,7 +156,7 @@ Only tested:
   nothing else in the lists or the drawing changes.
 - That the same options give the same design, with or without `--longest-first`, and that another seed
   gives another. It's only proved that your seed is handed to the search.
-- Reading the frame, which is compared with exact arithmetic, and the words of the warning.
+- Reading the frame, closed or not, which is compared with exact arithmetic, and the words of the warning.
 - That a frame of exactly the area that you asked for is measured to within that millionth.
 - That the search finds a design, prefers even cuts, and keeps its best attempt. It's random, so it may
   miss a cut that exists, and another seed may do better.

@@ -15,6 +15,7 @@ pub table FrameError | message: Str {
   bad_size           | "the frame's sides have to be from 0.1 to 1000000 mm"
   far_corner         | "the frame's coordinates have to be from -1000000 to 1000000 mm"
   too_few_corners    | "the frame needs at least three corners"
+  repeated_corner    | "a corner of the frame is repeated: two neighboring corners are the same point"
   not_convex         | "the frame has to be convex, with its corners in order and no three in a line"
 }
 
@@ -28,6 +29,7 @@ table Regular | sides: Int {
 
 // The corners may run either way around. The first one stays first.
 pub fn Frame.new(take corners: List<Point>) -> Frame {
+  if has_repeated_corner(corners) { fail FrameError.repeated_corner }
   if corners.size < 3 { fail FrameError.too_few_corners }
   if not corners.all(corner => is_in_reach(corner.x) and is_in_reach(corner.y)) {
     fail FrameError.far_corner
@@ -46,6 +48,11 @@ pub spec fn Frame.side_heading(self, side: Int) -> Heading {
   require 0 <= side < @corners.size
 
   geometry.heading_between(@corners[side], @corners[(side + 1) % @corners.size])
+}
+
+// The last corner is a neighbor of the first, unless it's the only one.
+fn has_repeated_corner(corners: [Point]) -> Bool {
+  corners.size > 1 and any i, corner in corners { corner == corners[(i + 1) % corners.size] }
 }
 
 fn is_in_reach(coordinate: F64) -> Bool { coordinate.abs() <= geometry.longest_length }
@@ -76,7 +83,7 @@ fn is_convex(corners: [Point]) -> Bool {
 
 // Reads WIDTHxHEIGHT, SHAPE:HEIGHT or a list of corners, each written X,Y.
 pub fn parse(text: Str) -> Frame {
-  if text.has(',') { return Frame(text.words().map(word => parse_corner(word))) }
+  if text.has(',') { return Frame(parse_outline(text)) }
 
   if text.cut(':') is (name, some(height)) {
     shape = Regular.from_name(name) else fail FrameError.unreadable
@@ -91,6 +98,13 @@ pub fn parse(text: Str) -> Frame {
 fn parse_number(text: Str) -> F64 { text.to_float() else fail FrameError.unreadable }
 
 fn parse_length(text: Str) -> Length { Length.of(parse_number(text)) else fail FrameError.bad_size }
+
+// An outline may be closed, by giving its first corner again at the end.
+fn parse_outline(text: Str) -> List<Point> {
+  var corners = text.words().map(word => parse_corner(word))
+  if corners.last() == corners.first() { _ = corners.pop() }
+  corners
+}
 
 fn parse_corner(text: Str) -> Point {
   (x, some(y)) = text.cut(',') else fail FrameError.unreadable

@@ -28,9 +28,10 @@ test "a frame that isn't convex is refused" {
 
 test "a frame that makes no sense is refused" {
   expect parse(each("", "600", "600x", "ax3", "blob:5", "0,0 1 2,2")) fails :unreadable
-  expect parse(each("0x5", "-5x5", "1e7x5", "hexagon:0", "0,0 9,0 9,0 0,9")) fails :bad_size
+  expect parse(each("0x5", "-5x5", "1e7x5", "hexagon:0", "0,0 9,0 9,0.01 0,9")) fails :bad_size
+  expect parse("0,0 9,0 9,0 0,9") fails :repeated_corner
   expect parse("0,0 1e300,0 0,5") fails :far_corner
-  expect parse("0,0 5,5") fails :too_few_corners
+  expect parse(each("0,0 5,5", "0,0 5,5 0,0", "0,0")) fails :too_few_corners
 }
 
 test "three corners in a line are refused, though floats put one a hair outside it" {
