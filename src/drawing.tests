@@ -144,6 +144,8 @@ test "new numbers change nothing in the drawing but the bars' labels" (seed: u64
 
 // A piece's marks, as they're read from the drawing. `underline` has that line's corners, if any.
 data Label {
+  dot: Point,
+  radius: F64,
   name: Text,
   middle: Point,
   turn: Point,
@@ -178,6 +180,8 @@ fn read_labels(svg: Str) -> List<Label> {
     elements = marks.lines()
     text = elements[1]
     Label {
+      dot: read_origin(elements[0]),
+      radius: attribute(elements[0], "r"),
       name: between(text, ">", "<"),
       middle: read_origin(text),
       turn: read_turn(text),
@@ -293,4 +297,24 @@ test "just the labels that read as a number upside down are underlined, each wit
 test "an underline stays within a stubby bar whose end slants across its upper corner" {
   scatter = Scatter { bar_width: 32, gap: 6, chamfer: 1, sharpest: 52, seed: 0 }
   expect_underlines(scatter.lay())
+}
+
+// Returns the space between the dot and the name, which is negative if they overlap.
+fn Label.clearance(self) -> F64 { @locate(@dot).x.abs() - @radius - @half_width() }
+
+fn label_named(name: Str, work: Lattice) -> Label {
+  labels = read_labels(draw_as_laid(work, has_labels: true).text())
+  labels.first_where(found => found.name == name) else panic("the drawing lacks a name")
+}
+
+test "on a very short side of the frame, the dot is clear of the name" {
+  work = usual_design("0,0 600,0 600,890 590,900 10,900 0,890", 1)
+  expect label_named(each("F3", "F5"), work).clearance() > 0.0
+  expect label_named(each("F1", "F2", "F4", "F6"), work).size == 15.0
+}
+
+test "on a short bar, the dot is clear of a long number" {
+  crowded = Joinery { ..joinery, sharpest: 35, gap: 3.0 }
+  work = cracking.design(frame.parse("600x900"), crowded, 50.0, 1)
+  expect label_named("158", work).clearance() > 0.0
 }
