@@ -318,3 +318,54 @@ test "on a short bar, the dot is clear of a long number" {
   work = cracking.design(frame.parse("600x900"), crowded, 50.0, 1)
   expect label_named("158", work).clearance() > 0.0
 }
+
+// The line that a piece's marks lie along, in the drawing, and their size if there's room.
+data Track { from: Point, to: Point, full_size: F64 }
+
+fn tracks(svg: Str, bar_width: F64) -> List<Track> {
+  outline = polygons(svg, "frame")[0]
+  sides = List.filled_by(outline.size, i => {
+    (from, to) = (outline[i], outline[(i + 1) % outline.size])
+    Track { from, to, full_size: 1.5 * bar_width }
+  })
+
+  sides + polygons(svg, "bars").map(bar => {
+    Track {
+      from: bar[0].mix(bar[1], 0.5),
+      to: bar[2].mix(bar[3], 0.5),
+      full_size: 0.95 * bar_width,
+    }
+  })
+}
+
+// The bar has its full width for this far on each side of its middle.
+fn is_full_width_within(reach: F64, bar: Bar) -> Bool {
+  middle = bar.start.middle().mix(bar.end.middle(), 0.5).dot(geometry.direction(bar.heading))
+  bar.body().low < middle - reach and middle + reach < bar.body().high
+}
+
+test "every dot is clear of its name and nearer the start, and only cramped labels are smaller" (
+  scatter: Scatter,
+) {
+  set_time_limit(120s)
+  work = scatter.lay()
+  svg = draw(work, in_either_order(work), has_labels: true).text()
+  (pieces, sides) = (tracks(svg, work.joinery.bar_width), work.window.corners.size)
+  for i, found in read_labels(svg) {
+    Track { from, to, full_size } = pieces[i]
+    length = (to - from).length()
+    ahead = (found.middle - found.dot).dot(to - from) / length
+    expect found.clearance() > 0.0
+    expect 0.0 < ahead < length / 2.0
+
+    // The dot keeps in proportion to the name. The drawing rounds to 0.001.
+    expect found.size < full_size + 0.001 and found.radius.is_near(0.2 * found.size, 0.001)
+    expect ahead.is_near(length / 2.0 - min(found.size, 0.2 * length), 0.004)
+
+    // A label is only smaller if its dot is still close, or a slanted end is near its underline.
+    reach = (found.half_width() / found.size + 0.1) * full_size + 0.005
+    expect found.size > full_size - 0.001
+      or found.clearance() < 0.1 * found.size + 0.01
+      or (not found.underline.is_empty() and not is_full_width_within(reach, work.bars[i - sides]))
+  }
+}
