@@ -20,7 +20,7 @@ None.
 11. A seed gives the same lattice with `--longest-first` as without it, with no bar lost or repeated.
 12. A number means the same bar in both lists and in the drawing.
 13. With `--longest-first`, I'm told of every bar that's longer than an earlier one, and of no other.
-14. No bar's label can be taken for another's upside down.
+14. No bar's label can be taken for another's upside down, and no dot touches its own piece's name.
 15. A pane of three to five sides is divided, or warned of, only if it's larger than I asked for.
 
 ## Other rules
@@ -69,3 +69,6 @@ None.
   end on it, even one of its own length.
 - If a bar's slanted end would cut across its underline, its number, line and dot are drawn smaller,
   until the line is within the bar. That goes by the butted bar, so housings don't change the labels.
+- The viewer chooses the font, so a name is taken to be 0.64 of its font size wide for each character, as
+  in DejaVu Sans or Verdana. A piece has room if that leaves 0.05 of the font size between name and dot.
+  Otherwise both shrink just until it does, however small that makes them.

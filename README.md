@@ -52,9 +52,11 @@ A bar can only end on a side that has room for its width and two gaps, which is 
 give a curve as sides that are somewhat longer than that.
 
 ## The drawing
-Each piece has its name in its middle, and a dot near its start. A bar's number is underlined if it's made
-only of the digits 0, 1, 6, 8 and 9, so that you can tell 6 from 9 however they're turned. The line lies
-within the bar.
+Each piece has its name in its middle, and a dot near its start. Where a piece is too short to keep the two
+apart, both are drawn smaller.
+
+A bar's number is underlined if it's made only of the digits 0, 1, 6, 8 and 9, so that you can tell 6 from 9
+however they're turned. The line lies within the bar.
 
 ## Housed joints
 With `--housing 3`, each end of each bar is let 3 mm into a slot across its support. The lengths then
@@ -147,6 +149,8 @@ Only tested:
 - That a bar cut and placed as the list says lies within 0.2 mm of the design, in windows of ordinary
   size, and that the drawing shows that design, with each name on its own piece.
 - That just the numbers that could be misread upside down are underlined, each within its bar.
+- That each dot in the drawing is clear of its name and nearer the start, in a font no wider than DejaVu
+  Sans, and that labels with room keep their full size. Only the formula for the size that fits is proved.
 - That housed ends are as deep as you asked, that the second list's rows are right and in order, and
   that a bar cut as the first list says fills the two housings marked for it, to within 0.25 mm.
 - That housings reject only the cuts that leave too little wood, and so leave the lattice alone where

@@ -26,6 +26,11 @@ const character_width = 0.64
 const baseline = 0.36
 const underline_depth = 0.445  // This is from the name's middle to the line's, like `baseline`.
 const underline_thickness = 0.06
+const dot_radius = 0.2
+const dot_clearance = 0.05
+
+// A dot is one font size from its piece's start, or this fraction of the piece if that's less.
+const dot_fraction = 0.2
 
 // Numbers are written to 0.001 mm, which can bring two marks up to this much closer.
 const rounding = 0.004
@@ -96,8 +101,8 @@ fn draw_labels(work: Lattice, numbers: Numbering, sheet: Sheet) -> Html {
 
   for i, bar in work.bars {
     name = cut_list.name(:bar(i), numbers)
-    size = min(0.95 * sheet.bar_width, room_for_underline(name, bar))
-    labels.push(label(sheet, name, bar.start.middle(), bar.end.middle(), size))
+    max_size = min(0.95 * sheet.bar_width, room_for_underline(name, bar))
+    labels.push(label(sheet, name, bar.start.middle(), bar.end.middle(), max_size))
   }
 
   """
@@ -107,16 +112,36 @@ fn draw_labels(work: Lattice, numbers: Numbering, sheet: Sheet) -> Html {
     """
 }
 
-// Writes a member's name halfway along its centre line, and puts a dot near its start.
-fn label(sheet: Sheet, name: Str, from: Point, to: Point, size: F64) -> Html {
-  dot = from.mix(to, min(size / (to - from).length(), 0.2))
+// Writes a member's name halfway along its centre line, and puts a dot near its start. Both are
+// smaller than `max_size` if they'd touch.
+fn label(sheet: Sheet, name: Str, from: Point, to: Point, max_size: F64) -> Html {
+  length = (to - from).length()
+  size = min(max_size, room_for_dot(half_width(name), length))
+  dot = from.mix(to, min(size / length, dot_fraction))
   placing = "translate({sheet.place(from.mix(to, 0.5))}) rotate({upright_turn(from, to)})"
   line: Html = if is_underlined(name) { underline(name, placing, size) } else { "" }
   """
-    <circle transform="translate({sheet.place(dot)})" r="{number(0.2 * size)}"/>
+    <circle transform="translate({sheet.place(dot)})" r="{number(dot_radius * size)}"/>
     <text transform="{placing}" y="{number(baseline * size)}" font-size="{number(size)}">{name}</text>
     {line}
     """
+}
+
+// Returns the largest font size at which a piece's dot is clear of its name.
+fn room_for_dot(half_name: F64, length: F64) -> F64 {
+  claim if 0.3 <= half_name <= 10.0 and 0.09 <= length <= 3e6 {
+    result > 0.0 and every size: F64 {
+      if 0.0 <= size <= result {
+        min(size, dot_fraction * length) + (dot_radius + half_name) * size < length / 2.0
+      }
+    }
+  }
+
+  room = length / 2.0 - rounding
+  reach = dot_radius + dot_clearance + half_name
+
+  // The dot takes the nearer of its two places to the start, so it's enough that either is clear.
+  max(room / (1.0 + reach), (room - dot_fraction * length) / reach)
 }
 
 // Returns how far a name is turned clockwise, so as to run along its piece and not be upside down.
