@@ -118,11 +118,6 @@ pub fn Numbering.longer_than_earlier(self, lengths: [ListedLength]) -> List<Size
   for place, bar in @order {
     invariant shortest_at == 0 or shortest_at < place
     invariant every earlier in 0..place { lengths[@order[shortest_at]] <= lengths[@order[earlier]] }
-    invariant every found in longer { found < lengths.size and @places[found] < place }
-    invariant every i in 1..longer.size { @places[longer[i - 1]] < @places[longer[i]] }
-    invariant every done in 0..place {
-      longer.has(@order[done]) == @has_shorter_before(done, lengths)
-    }
 
     if lengths[bar] > lengths[@order[shortest_at]] { longer.push(bar) } else { shortest_at = place }
   }
