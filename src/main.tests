@@ -1,6 +1,6 @@
 // These tests run the real main on a simulated machine.
 import server/scenarios { CommandResult, read_file, run_command }
-import ./expected_lists
+import ./expected_output
 
 fn with_tool(scene: fn()) { scenarios.run(main, autostart: false, scene) }
 
@@ -8,7 +8,16 @@ fn with_tool(scene: fn()) { scenarios.run(main, autostart: false, scene) }
 fn expect_lists(arguments: Str, file: Str) {
   with_tool(() => {
     expect run_command("{arguments} -o out.svg")
-      == CommandResult { stdout: expected_lists.with_keys(file) }
+      == CommandResult { stdout: expected_output.with_keys(file) }
+  })
+}
+
+// It prints NAME.txt and saves NAME.svg, which are in expected/.
+fn expect_list_and_drawing(arguments: Str, name: Str, warning: Str = "") {
+  with_tool(() => {
+    expect run_command("{arguments} -o out.svg")
+      == CommandResult { stdout: expected_output.with_keys("{name}.txt"), stderr: warning }
+    expect read_file("out.svg") == expected_output.file("{name}.svg")
   })
 }
 
@@ -76,6 +85,18 @@ test "a bad frame is refused" with scenarios {
       exit_code: 2,
       stderr: "ice-lattice: the frame's sides have to be from 0.1 to 1000000 mm\n",
     }
+  })
+}
+
+test "an outline that's dented, or has only two corners, is refused" with scenarios {
+  (outline, complaint) = each(
+    ("0,0 600,0 300,100 300,500", "has to be convex"),
+    ("0,0 600,0 0,0", "at least three corners"),
+  )
+  with_tool(() => {
+    run = run_command("'{outline}' -o a.svg")
+    expect run.exit_code == 2 and run.stdout == "" and run.stderr.contains(complaint)
+    expect read_file("a.svg") is none
   })
 }
 
@@ -163,16 +184,36 @@ test "the warning counts the panes that are over the size asked for" with scenar
   })
 }
 
+test "a design that's warned of is still listed and drawn" with scenarios {
+  warning = "ice-lattice: warning: 3 panes are larger than asked, since no cut was found to fit."
+    + " Try narrower bars, a smaller --gap, a lower --sharpest or another --seed.\n"
+  expect_list_and_drawing("200x250 -w 12 -a 50 -p 60", "stuck_panes", warning)
+}
+
 // ---- The list and the drawing ----
 
 test "without housings there's one list, of butted bars" with scenarios {
   expect_lists("300x400", "small.txt")
 }
 
+test "a hexagon, with narrow bars and a wide gap" with scenarios {
+  expect_list_and_drawing("hexagon:400 -w 6.35 -a 45 --gap 25 -s 7", "hexagon")
+}
+
+test "an octagon that's only divided for its many sides" with scenarios {
+  expect_list_and_drawing("octagon:500 -p 1000", "octagon")
+}
+
+test "a triangle whose corners are given clockwise" with scenarios {
+  expect_list_and_drawing("'300,0 0,0 100,350'", "clockwise_triangle")
+}
+
 test "no list is printed if the drawing can't be saved" with scenarios {
+  window = each("300x400", "600x900")
   with_tool(() => {
-    run = run_command("600x900 -o missing/a.svg")
+    run = run_command("{window} -o missing/a.svg")
     expect run.exit_code == 3 and run.stdout == "" and run.stderr.contains("wasn't saved")
+    expect read_file("missing/a.svg") is none
   })
 }
 

@@ -1,5 +1,5 @@
-// What main.tests expects the command to print. Each file in expected/ has one run's output, less
-// the key that follows each list.
+// What main.tests expects the command to print and save. In expected/, a .txt file has one run's
+// output, less the key that follows each list, and an .svg file has a whole drawing.
 const files: [(Str, Str)] = embed "expected/"
 
 const butted_key = """
@@ -29,9 +29,13 @@ const housing_key = """
   Leans     the end of the piece that the walls slope toward as they go in
   """
 
-// Returns the whole output that this file stands for.
+pub fn file(name: Str) -> Text {
+  (files.first_where(entry => entry.0 == name) else panic("expected/ has no such file")).1
+}
+
+// Returns the whole output that this .txt file stands for.
 pub fn with_keys(name: Str) -> Text {
-  (_, lists) = files.first_where(file => file.0 == name) else panic("expected/ has no such file")
+  lists = file(name)
   match lists.split_text("\n\n").list() {
     [summary, bars] => "{summary}\n\n{bars}\n{butted_key}\n"
     [summary, bars, count, housings] =>
