@@ -5,7 +5,7 @@ import ./geometry { Length, Point }
 import ./housing
 import ./lattice { Lattice }
 import ./numbering { ListedLength, Numbering }
-import ./pane { Bar, End, Face, Member, Span, Way }
+import ./pane { Bar, End, Face, Span, Way }
 
 fn key(is_housed: Bool) -> Text {
   added = if is_housed { "both housed ends" } else { "nothing added for tenons" }
@@ -28,14 +28,6 @@ const housing_key = """
   Leans     the end of the piece that the walls slope toward as they go in
   """
 
-// The drawing labels its pieces with these names too.
-pub fn name(member: Member, numbers: Numbering) -> Text {
-  match member {
-    :frame(i) => "F{i + 1}"
-    :bar(i) => "{numbers.places[i] + 1}"
-  }
-}
-
 pub fn write(work: Lattice, numbers: Numbering) -> Text {
   var rows: List<List<Text>> = [
     ["Bar", "Length", "Starts on", "At", "Angle", "Tip", "Ends on", "At", "Angle", "Tip"],
@@ -43,7 +35,7 @@ pub fn write(work: Lattice, numbers: Numbering) -> Text {
   for i in numbers.order {
     bar = work.bars[i]
     forward = geometry.direction(bar.heading)
-    var row: List<Text> = [name(:bar(i), numbers), length_cell(work, bar)]
+    var row: List<Text> = [numbers.name(:bar(i)), length_cell(work, bar)]
     row.append(end_cells(work, numbers, bar, bar.start, -forward))
     row.append(end_cells(work, numbers, bar, bar.end, forward))
     rows.push(row)
@@ -77,7 +69,7 @@ fn summary(work: Lattice) -> Text {
 
 // A bar that waits for a support may come far down the list, and stock has to be kept for it.
 fn write_longer_bars(work: Lattice, numbers: Numbering) -> Text {
-  names = numbers.longer_than_earlier(listed_lengths(work)).map(i => name(:bar(i), numbers))
+  names = numbers.longer_than_earlier(listed_lengths(work)).map(i => numbers.name(:bar(i)))
   if names.is_empty() { "" } else { "Longer than an earlier bar: {names.join(", ")}\n" }
 }
 
@@ -114,12 +106,7 @@ fn end_cells(work: Lattice, numbers: Numbering, bar: Bar, end: End, outward: Poi
     "right"
   }
 
-  [face_name(end.on, numbers), at.to_fixed(1), angle.text().without_trailing_zeros(), tip]
-}
-
-fn face_name(face: Face, numbers: Numbering) -> Text {
-  piece = name(face.member, numbers)
-  if face.member is :frame(_) { piece } else { "{piece} {face.hand.name}" }
+  [numbers.face_name(end.on), at.to_fixed(1), angle.text().without_trailing_zeros(), tip]
 }
 
 fn face_start(work: Lattice, face: Face) -> Point {
@@ -197,11 +184,11 @@ fn housing_cells(work: Lattice, numbers: Numbering, marking: Marking) -> List<Te
   }
 
   [
-    face_name(end.on, numbers),
+    numbers.face_name(end.on),
     marking.mouth.low.to_fixed(1),
     marking.mouth.high.to_fixed(1),
     angle.text().without_trailing_zeros(),
     leans,
-    name(:bar(marking.bar), numbers),
+    numbers.name(:bar(marking.bar)),
   ]
 }

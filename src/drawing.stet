@@ -1,6 +1,5 @@
 // The design as an SVG picture at full size, so that a print of it can be built on.
 import markup
-import ./cut_list
 import ./geometry { Degrees, Point, point }
 import ./housing
 import ./lattice { Lattice }
@@ -95,12 +94,12 @@ fn draw_labels(work: Lattice, numbers: Numbering, sheet: Sheet) -> Html {
     to = corners[(i + 1) % corners.size]
     outward =
       -(to - from).normalize_or_zero().perpendicular() * (frame_width / 2.0 * sheet.bar_width)
-    name = cut_list.name(:frame(i), numbers)
+    name = numbers.name(:frame(i))
     labels.push(label(sheet, name, from + outward, to + outward, 1.5 * sheet.bar_width))
   }
 
   for i, bar in work.bars {
-    name = cut_list.name(:bar(i), numbers)
+    name = numbers.name(:bar(i))
     max_size = min(0.95 * sheet.bar_width, room_for_underline(name, bar))
     labels.push(label(sheet, name, bar.start.middle(), bar.end.middle(), max_size))
   }

@@ -1,5 +1,6 @@
 import random
 import ./cracking
+import ./cut_list
 import ./frame
 import ./lattice { Joinery }
 import ./pane { Cut }

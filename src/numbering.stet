@@ -1,6 +1,7 @@
-// The order in which the bars are listed, which gives each one its number.
+// The order in which the bars are listed, which gives each one its number, and the names that
+// pieces go by in the lists and the drawing.
 import ./lattice { Lattice }
-import ./pane { Bar, Member }
+import ./pane { Bar, Face, Member }
 
 // A bar's length as the list gives it, to the tenth of a millimetre.
 pub type ListedLength = Decimal(1)
@@ -15,6 +16,19 @@ pub type Numbering {
   claim @order.size == @places.size
   claim every bar, place in @places { place < @order.size and @order[place] == bar }
   claim every place, bar in @order { bar < @places.size and @places[bar] == place }
+
+pub fn Numbering.name(self, member: Member) -> Text {
+  match member {
+    :frame(i) => "F{i + 1}"
+    :bar(i) => "{@places[i] + 1}"
+  }
+}
+
+// A frame side has only one face that a bar can meet, so its hand is left out.
+pub fn Numbering.face_name(self, face: Face) -> Text {
+  piece = @name(face.member)
+  if face.member is :frame(_) { piece } else { "{piece} {face.hand.name}" }
+}
 
 // It has all of this lattice's bars, and each of them ends on the frame or on bars listed earlier.
 pub spec fn Numbering.can_build(self, work: Lattice) -> Bool {
