@@ -53,8 +53,7 @@ pub fn write(work: Lattice, numbers: Numbering) -> Text {
     :right,
     :left,
   ])
-  var text = "{summary(work)}\n"
-  if numbers.is_longest_first { text.add(write_longer_bars(work, numbers)) }
+  var text = "{summary(work)}\n{write_late_long_bars(numbers)}"
   text.add("\n{columns}\n{key(work.joinery.housing is not none)}\n")
   if work.joinery.housing is some(depth) { text.add("\n{write_housings(work, numbers, depth)}") }
   text
@@ -68,8 +67,8 @@ fn summary(work: Lattice) -> Text {
 }
 
 // A bar that waits for a support may come far down the list, and stock has to be kept for it.
-fn write_longer_bars(work: Lattice, numbers: Numbering) -> Text {
-  names = numbers.longer_than_earlier(listed_lengths(work)).map(i => numbers.name(:bar(i)))
+fn write_late_long_bars(numbers: Numbering) -> Text {
+  names = numbers.late_long_bars.map(i => numbers.name(:bar(i)))
   if names.is_empty() { "" } else { "Longer than an earlier bar: {names.join(", ")}\n" }
 }
 

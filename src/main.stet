@@ -44,7 +44,11 @@ fn is_fit_depth(housing: F64?, bar_width: F64) -> Bool {
 
 fn number_bars(work: Lattice, is_longest_first: Bool) -> Numbering {
   claim result.can_build(work)
-  claim result.is_longest_first == is_longest_first
+  claim if is_longest_first {
+    result.are_longer_than_earlier(result.late_long_bars, cut_list.listed_lengths(work))
+  } else {
+    result.late_long_bars.is_empty()
+  }
 
   if not is_longest_first { return Numbering.as_laid(work) }
   Numbering.longest_first(work, cut_list.listed_lengths(work))

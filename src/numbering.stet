@@ -10,7 +10,9 @@ pub type ListedLength = Decimal(1)
 pub type Numbering {
   pub readonly order: List<Size>,   // the bar at each place
   pub readonly places: List<Size>,  // the place of each bar
-  pub readonly is_longest_first: Bool,
+  // In a longest-first order, these are the bars that come after a shorter one. Otherwise it's
+  // empty, since no order of length is promised.
+  pub readonly late_long_bars: List<Size> = [],
 }
   // Each bar has a place of its own, and each place has a bar, so none is lost or repeated.
   claim @order.size == @places.size
@@ -49,10 +51,10 @@ spec fn is_before(support: Member, place: Int, places: [Size]) -> Bool {
 pub fn Numbering.as_laid(work: Lattice) -> Numbering {
   claim result.can_build(work)
   claim every place, bar in result.order { bar == place }
-  claim not result.is_longest_first
+  claim result.late_long_bars.is_empty()
 
   in_turn: List<Size> = List.filled_by(work.bars.size, i => i)
-  Numbering { order: in_turn, places: in_turn, is_longest_first: false }
+  Numbering { order: in_turn, places: in_turn }
 }
 
 // The list is also the order of assembly, and a bar may be longer than one that it ends on. So each
@@ -62,7 +64,7 @@ pub fn Numbering.longest_first(work: Lattice, lengths: [ListedLength]) -> Number
 
   claim result.can_build(work)
   claim result.holds_none_back(work, lengths)
-  claim result.is_longest_first
+  claim result.are_longer_than_earlier(result.late_long_bars, lengths)
 
   // So unless a bar is longer than a support, the whole list goes from longest to shortest.
   claim if has_long_supports(work, lengths) {
@@ -113,20 +115,17 @@ pub fn Numbering.longest_first(work: Lattice, lengths: [ListedLength]) -> Number
   }
 
   proof none_is_left_waiting(work, is_listed, count)
-  numbers = Numbering { order, places, is_longest_first: true }
+  var numbers = Numbering { order, places }
+  numbers.late_long_bars = numbers.longer_than_earlier(lengths)
   proof none_has_to_wait(numbers, work, lengths, count)
   numbers
 }
 
 // Returns the bars that are longer than one that's listed before them.
-pub fn Numbering.longer_than_earlier(self, lengths: [ListedLength]) -> List<Size> {
+fn Numbering.longer_than_earlier(self, lengths: [ListedLength]) -> List<Size> {
   require lengths.size == @order.size
 
-  claim every bar in result { bar < lengths.size }
-  claim every place, bar in @order { result.has(bar) == @has_shorter_before(place, lengths) }
-
-  // They're in the order of the list, so none comes twice.
-  claim every i in 1..result.size { @places[result[i - 1]] < @places[result[i]] }
+  claim @are_longer_than_earlier(result, lengths)
 
   var longer = List<Size>(), shortest_at = 0
   for place, bar in @order {
@@ -137,6 +136,14 @@ pub fn Numbering.longer_than_earlier(self, lengths: [ListedLength]) -> List<Size
   }
 
   longer
+}
+
+// These are all such bars and no others. They're in the order of the list, so none comes twice.
+pub spec fn Numbering.are_longer_than_earlier(self, bars: [Size], lengths: [ListedLength]) -> Bool {
+  lengths.size == @order.size
+    and (every bar in bars { bar < lengths.size })
+    and (every place, bar in @order { bars.has(bar) == @has_shorter_before(place, lengths) })
+    and (every i in 1..bars.size { @places[bars[i - 1]] < @places[bars[i]] })
 }
 
 spec fn Numbering.has_shorter_before(self, place: Int, lengths: [ListedLength]) -> Bool {
