@@ -2,10 +2,10 @@
 // housed, a second list says how to mark out each piece.
 import unicode
 import ./geometry { Length, Point }
-import ./housing
 import ./lattice { Lattice }
-import ./numbering { ListedLength, Numbering }
-import ./pane { Bar, End, Face, Span, Way }
+import ./measuring { written }
+import ./numbering { Numbering }
+import ./pane { Bar, End, Span, Way }
 
 fn key(is_housed: Bool) -> Text {
   added = if is_housed { "both housed ends" } else { "nothing added for tenons" }
@@ -35,7 +35,7 @@ pub fn write(work: Lattice, numbers: Numbering) -> Text {
   for i in numbers.order {
     bar = work.bars[i]
     forward = geometry.direction(bar.heading)
-    var row: List<Text> = [numbers.name(:bar(i)), length_cell(work, bar)]
+    var row: List<Text> = [numbers.name(:bar(i)), written(measuring.bar_length(work, bar))]
     row.append(end_cells(work, numbers, bar, bar.start, -forward))
     row.append(end_cells(work, numbers, bar, bar.end, forward))
     rows.push(row)
@@ -60,10 +60,10 @@ pub fn write(work: Lattice, numbers: Numbering) -> Text {
 }
 
 fn summary(work: Lattice) -> Text {
-  total = work.bars.sum(bar => length(work, bar))
+  total = work.bars.sum(bar => measuring.bar_length(work, bar))
   counts =
     "{work.bars.size.with_noun("bar", "bars")} and {work.panes.size.with_noun("pane", "panes")}"
-  "{counts}, from {total.to_fixed(1)} mm of wood {work.joinery.bar_width} mm wide"
+  "{counts}, from {written(total)} mm of wood {work.joinery.bar_width} mm wide"
 }
 
 // A bar that waits for a support may come far down the list, and stock has to be kept for it.
@@ -72,30 +72,9 @@ fn write_late_long_bars(numbers: Numbering) -> Text {
   if names.is_empty() { "" } else { "Longer than an earlier bar: {names.join(", ")}\n" }
 }
 
-// These are read back from the list's own cells, so that they're rounded in just the same way.
-pub fn listed_lengths(work: Lattice) -> List<ListedLength> {
-  work.bars.map(bar => ListedLength.read(length_cell(work, bar)) else panic("lengths are finite"))
-}
-
-fn length_cell(work: Lattice, bar: Bar) -> Text { length(work, bar).to_fixed(1) }
-
-fn length(work: Lattice, bar: Bar) -> F64 {
-  span = tip_to_tip(work, bar)
-  span.high - span.low
-}
-
-fn tip_to_tip(work: Lattice, bar: Bar) -> Span {
-  forward = geometry.direction(bar.heading)
-  corners = housing.corners_as_cut(bar, work.joinery.housing)
-  Span {
-    low: min(corners[0].dot(forward), corners[1].dot(forward)),
-    high: max(corners[2].dot(forward), corners[3].dot(forward)),
-  }
-}
-
 // `outward` points along the bar and out through this end.
 fn end_cells(work: Lattice, numbers: Numbering, bar: Bar, end: End, outward: Point) -> List<Text> {
-  at = (end.middle() - face_start(work, end.on)).length()
+  at = measuring.place_on_face(work, end)
   angle = bar.joint_angle(end)
   tip = if angle == 90 {
     "-"
@@ -105,14 +84,7 @@ fn end_cells(work: Lattice, numbers: Numbering, bar: Bar, end: End, outward: Poi
     "right"
   }
 
-  [numbers.face_name(end.on), at.to_fixed(1), angle.text().without_trailing_zeros(), tip]
-}
-
-fn face_start(work: Lattice, face: Face) -> Point {
-  match face.member {
-    :frame(i) => work.window.corners[i]
-    :bar(i) => if face.hand == :left { work.bars[i].start.left } else { work.bars[i].start.right }
-  }
+  [numbers.face_name(end.on), written(at), angle.text().without_trailing_zeros(), tip]
 }
 
 // Where the housing for one end of a bar meets its face, measured from the start of that piece.
@@ -142,8 +114,8 @@ fn markings(work: Lattice, numbers: Numbering) -> List<Marking> {
       times_marked(found, done, :start) == 1 and times_marked(found, done, :end) == 1
     }
 
-    found.push(Marking { bar: i, way: :start, mouth: measure(work, bar.start) })
-    found.push(Marking { bar: i, way: :end, mouth: measure(work, bar.end) })
+    found.push(Marking { bar: i, way: :start, mouth: measuring.housing_mouth(work, bar.start) })
+    found.push(Marking { bar: i, way: :end, mouth: measuring.housing_mouth(work, bar.end) })
   }
 
   found.sort_by(marking => match work.bars[marking.bar].end_at(marking.way).on.member {
@@ -156,18 +128,6 @@ fn markings(work: Lattice, numbers: Numbering) -> List<Marking> {
 
 spec fn times_marked(found: [Marking], bar: Int, way: Way) -> Int {
   found.count(marking => marking.bar == bar and marking.way == way)
-}
-
-// A bar is marked while it's loose, so both its faces are measured from its tip.
-fn measure(work: Lattice, end: End) -> Span {
-  forward = end.on.forward(work.window)
-  origin = match end.on.member {
-    :frame(i) => work.window.corners[i].dot(forward)
-    :bar(i) => tip_to_tip(work, work.bars[i]).low
-  }
-
-  (left, right) = (end.left.dot(forward) - origin, end.right.dot(forward) - origin)
-  Span { low: min(left, right), high: max(left, right) }
 }
 
 fn housing_cells(work: Lattice, numbers: Numbering, marking: Marking) -> List<Text> {
@@ -184,8 +144,8 @@ fn housing_cells(work: Lattice, numbers: Numbering, marking: Marking) -> List<Te
 
   [
     numbers.face_name(end.on),
-    marking.mouth.low.to_fixed(1),
-    marking.mouth.high.to_fixed(1),
+    written(marking.mouth.low),
+    written(marking.mouth.high),
     angle.text().without_trailing_zeros(),
     leans,
     numbers.name(:bar(marking.bar)),

@@ -1,6 +1,7 @@
 import ./cracking
 import ./frame
 import ./geometry { Degrees, point }
+import ./housing
 import ./lattice { Joinery }
 import ./pane { Cut }
 
@@ -171,7 +172,7 @@ fn read_slot(row: Str, work: Lattice, depth: F64) -> Slot {
     order.1 = side
   } else {
     index = piece.to_int() else panic("a bar was expected")
-    wood = housing.corners_as_cut(work.bars[index - 1], depth)
+    wood = housing.outline_as_cut(work.bars[index - 1], depth).corners()
     forward = (wood[3] - wood[0]).normalize_or_zero()
     corner = if hand == "left" { wood[0] } else { wood[1] }
     origin =
@@ -238,7 +239,7 @@ test "a bar that's cut as one list says fills the two housings that the other ma
     ].map(corner => start.floor[0].mix(start.floor[1], 0.5) + corner.rotate(-start.inward))
 
     // The lists round each length by up to 0.05 mm, and each angle by up to 0.005 degrees.
-    for corner, expected in housing.corners_as_cut(bar, depth) {
+    for corner, expected in housing.outline_as_cut(bar, depth).corners() {
       expect (piece[corner] - expected).length() < 0.2
     }
 
@@ -280,7 +281,7 @@ test "new numbers change nothing in either list but the numbers and the order of
 ) {
   shape = each("600x900", "hexagon:700")
   work = cracking.design(frame.parse(shape), Joinery { ..joinery, housing: 3.0 }, 130.0, seed)
-  numbers = Numbering.longest_first(work, listed_lengths(work))
+  numbers = Numbering.longest_first(work, measuring.listed_lengths(work))
   before = write_as_laid(work).split_text("\n\n").list()
   after = write(work, numbers).split_text("\n\n").list()
   expect after.size == before.size
@@ -298,5 +299,6 @@ test "new numbers change nothing in either list but the numbers and the order of
 test "a length is rounded for ordering as it is in the list" {
   var work = Lattice(frame.parse("400x{each(300.05, 300.15, 300.25, 300.35, 300.96)}"), joinery)
   work.add_bar(0, Cut { through: point(150, 0), heading: 90 })
-  expect listed_lengths(work)[0].text() == write_as_laid(work).lines()[3].words().list()[1]
+  expect measuring.listed_lengths(work)[0].text()
+    == write_as_laid(work).lines()[3].words().list()[1]
 }

@@ -64,7 +64,7 @@ pub fn draw(work: Lattice, numbers: Numbering, has_labels: Bool) -> Html {
 
   // In the order that the bars were laid, a housed end is painted over the piece that it enters.
   for bar in work.bars {
-    outline = sheet.outline(housing.corners_as_cut(bar, work.joinery.housing))
+    outline = sheet.outline(housing.outline_as_cut(bar, work.joinery.housing).corners())
     bars.push("<polygon points='{outline}'/>\n")
   }
 

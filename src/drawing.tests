@@ -1,8 +1,8 @@
 import random
 import ./cracking
-import ./cut_list
 import ./frame
 import ./lattice { Joinery }
+import ./measuring
 import ./pane { Cut }
 
 const joinery = Joinery { bar_width: 10.0, sharpest: 30, gap: 20.0 }
@@ -130,7 +130,7 @@ test "housings change nothing in the drawing but the bars" (seed: u64) {
 
 test "new numbers change nothing in the drawing but the bars' labels" (seed: u64) {
   work = cracking.design(frame.parse("600x900"), Joinery { ..joinery, housing: 3.0 }, 130.0, seed)
-  numbers = Numbering.longest_first(work, cut_list.listed_lengths(work))
+  numbers = Numbering.longest_first(work, measuring.listed_lengths(work))
   var expected: Text = draw_as_laid(work, has_labels: true).text()
 
   // The # keeps a label from being replaced twice.
@@ -263,7 +263,7 @@ fn is_on_bar(p: Point, bar: [Point]) -> Bool {
 
 fn in_either_order(work: Lattice) -> Numbering {
   if each(false, true) { return Numbering.as_laid(work) }
-  Numbering.longest_first(work, cut_list.listed_lengths(work))
+  Numbering.longest_first(work, measuring.listed_lengths(work))
 }
 
 fn expect_underlines(work: Lattice) {

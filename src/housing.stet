@@ -37,9 +37,28 @@ spec fn Housing.has_wall_within(self, corner: Point, span: Span, window: Frame) 
     and span.low <= corner.dot(along) + @wall.dot(along) <= span.high
 }
 
-// Returns a bar's corners as it's cut, in the order of `Bar.corners`. With no depth, it's butted.
-pub fn corners_as_cut(bar: Bar, depth: Length?) -> List<Point> {
-  sunk = depth else return bar.corners()
-  (back, on) = (Housing(bar, :start, sunk).wall, Housing(bar, :end, sunk).wall)
-  [bar.start.left + back, bar.start.right + back, bar.end.right + on, bar.end.left + on]
+// A bar's corners as it's cut, so with its housed ends if it has them.
+pub data Outline { start_left: Point, start_right: Point, end_right: Point, end_left: Point }
+
+// With no depth, the bar is butted.
+pub fn outline_as_cut(bar: Bar, depth: Length?) -> Outline {
+  var outline = Outline {
+    start_left: bar.start.left,
+    start_right: bar.start.right,
+    end_right: bar.end.right,
+    end_left: bar.end.left,
+  }
+
+  if depth is some(sunk) {
+    (back, on) = (Housing(bar, :start, sunk).wall, Housing(bar, :end, sunk).wall)
+    outline.start_left += back
+    outline.start_right += back
+    outline.end_right += on
+    outline.end_left += on
+  }
+
+  outline
 }
+
+// These are in the order of `Bar.corners`.
+pub fn Outline.corners(self) -> List<Point> { [@start_left, @start_right, @end_right, @end_left] }

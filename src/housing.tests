@@ -8,7 +8,7 @@ fn bar_across(shape: Str, heading: Heading) -> Bar {
 }
 
 test "a square bar gains the depth at each end" {
-  corners = corners_as_cut(bar_across("400x100", 90), 3.0)
+  corners = outline_as_cut(bar_across("400x100", 90), 3.0).corners()
   expect corners.map(corner => corner.map(F64.round))
     == [point(195, -3), point(205, -3), point(205, 103), point(195, 103)]
 }
@@ -16,14 +16,15 @@ test "a square bar gains the depth at each end" {
 test "a slanted bar runs on along its own line, at full width" {
   bar = bar_across("400x100", 30)
   moves = [point(3.0.sqrt(), 1) * -4.0, point(3.0.sqrt(), 1) * 4.0]
-  for i, corner in corners_as_cut(bar, 4.0) {
+  for i, corner in outline_as_cut(bar, 4.0).corners() {
     expect (corner - bar.corners()[i] - moves[i / 2]).length() < 1e-9
   }
 }
 
 test "the depth is square to the face, even if that face's heading is rounded" {
   side = point(400, 7.03).normalize_or_zero()
-  corners = corners_as_cut(bar_across("0,0 400,7.03 400,100 0,100", each(20, 91, 160)), 5.0)
+  corners =
+    outline_as_cut(bar_across("0,0 400,7.03 400,100 0,100", each(20, 91, 160)), 5.0).corners()
   expect corners[..2].all(corner => side.cross(corner).is_near(-5.0, 1e-9))
 }
 

@@ -8,6 +8,7 @@ import ./drawing
 import ./frame
 import ./geometry { Length }
 import ./lattice { Joinery, JointAngle, Lattice }
+import ./measuring
 import ./numbering { Numbering }
 
 // Designs an ice-ray lattice for a convex window frame. Lengths are in millimetres.
@@ -45,13 +46,13 @@ fn is_fit_depth(housing: F64?, bar_width: F64) -> Bool {
 fn number_bars(work: Lattice, is_longest_first: Bool) -> Numbering {
   claim result.can_build(work)
   claim if is_longest_first {
-    result.are_longer_than_earlier(result.late_long_bars, cut_list.listed_lengths(work))
+    result.are_longer_than_earlier(result.late_long_bars, measuring.listed_lengths(work))
   } else {
     result.late_long_bars.is_empty()
   }
 
   if not is_longest_first { return Numbering.as_laid(work) }
-  Numbering.longest_first(work, cut_list.listed_lengths(work))
+  Numbering.longest_first(work, measuring.listed_lengths(work))
 }
 
 fn report(exit_code: u8, message: Str) -> u8 {

@@ -1,10 +1,8 @@
 // The order in which the bars are listed, which gives each one its number, and the names that
 // pieces go by in the lists and the drawing.
 import ./lattice { Lattice }
+import ./measuring { ListedLength }
 import ./pane { Bar, Face, Member }
-
-// A bar's length as the list gives it, to the tenth of a millimetre.
-pub type ListedLength = Decimal(1)
 
 // Bars are known by their positions in the lattice, and places in the list count from 0.
 pub type Numbering {
