@@ -1,6 +1,7 @@
 // These tests run the real main on a simulated machine.
 import server/scenarios { CommandResult, read_file, run_command }
 import ./expected_output
+import ./list_reader { BarRow }
 
 fn with_tool(scene: fn()) { scenarios.run(main, autostart: false, scene) }
 
@@ -354,11 +355,11 @@ test "without --longest-first, no bar is named as longer" with scenarios {
 }
 
 // Compares each row's Length with every one above it, as the woodworker would.
-fn longer_bars_by_hand(rows: [Str]) -> List<Text> {
-  lengths = rows.map(row => row.words().get(1)?.to_float() else panic("a length was expected"))
+fn longer_bars_by_hand(rows: [BarRow]) -> List<Text> {
+  lengths = rows.map(row => list_reader.number(row.length))
   var longer = List<Text>()
   for i, row in rows {
-    if lengths[..i].any(above => lengths[i] > above) { longer.push(row.words().list()[0]) }
+    if lengths[..i].any(above => lengths[i] > above) { longer.push(row.bar) }
   }
 
   longer
@@ -373,12 +374,12 @@ test "longest first, I'm told of every bar that's longer than an earlier one, an
   window = each("300x400", "600x900", "600x900 --housing 3", "600x900 -a 90")
   with_tool(() => {
     run = run_command("{window} -s {seed} --longest-first -o a.svg")
-    parts = run.stdout.split_text("\n\n").map(part => part.lines())
-    longer = longer_bars_by_hand(parts[1][1..])
+    summary = list_reader.read_part(run.stdout, :summary)
+    longer = longer_bars_by_hand(list_reader.read_bars(run.stdout))
     if longer.is_empty() {
-      expect parts[0].size == 1
+      expect summary.lines().size == 1
     } else {
-      expect parts[0][1..] == ["Longer than an earlier bar: {longer.join(", ")}"]
+      expect summary.lines()[1..] == ["Longer than an earlier bar: {longer.join(", ")}"]
     }
   })
 }
