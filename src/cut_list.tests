@@ -1,6 +1,6 @@
 import ./cracking
 import ./frame
-import ./geometry { Degrees, point }
+import ./geometry { Degrees, Point, point }
 import ./housing
 import ./lattice { Joinery }
 import ./list_reader {
