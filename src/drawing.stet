@@ -89,9 +89,8 @@ pub fn draw(work: Lattice, numbers: Numbering, has_labels: Bool) -> Html {
 
 fn draw_labels(work: Lattice, numbers: Numbering, sheet: Sheet) -> Html {
   var labels = List<Html>()
-  corners = work.window.corners
-  for i, from in corners {
-    to = corners[(i + 1) % corners.size]
+  for i, from in work.window.corners {
+    to = work.window.side_end(i)
     outward =
       -(to - from).normalize_or_zero().perpendicular() * (frame_width / 2.0 * sheet.bar_width)
     name = numbers.name(:frame(i))
@@ -178,7 +177,7 @@ fn room_for_underline(name: Str, bar: Bar) -> F64 {
   down = -along.perpendicular()
   corners = bar.corners()
   for i, corner in corners {
-    outward = -(corners[(i + 1) % corners.size] - corner).normalize_or_zero().perpendicular()
+    outward = -(geometry.corner_after(corners, i) - corner).normalize_or_zero().perpendicular()
     room = (corner - from.mix(to, 0.5)).dot(outward) - rounding
     reach = underline_depth * down.dot(outward)
       + underline_thickness / 2.0 * down.dot(outward).abs()

@@ -1,6 +1,6 @@
 // The opening of a window frame, and the ways that a user can describe one.
 import math { pi }
-import ./geometry { Heading, Length, Point, point }
+import ./geometry { Heading, Length, Point, corner_after, point }
 
 // A float holds a coordinate such as 100.2 only nearly. Within reach of the origin, it's off by far
 // less than this nanometre.
@@ -36,7 +36,7 @@ pub fn Frame.new(take corners: List<Point>) -> Frame {
   }
 
   for i, corner in corners {
-    if not is_fit_side(corner, corners[(i + 1) % corners.size]) { fail FrameError.bad_size }
+    if not is_fit_side(corner, corner_after(corners, i)) { fail FrameError.bad_size }
   }
 
   if geometry.signed_area(corners) < 0.0 { corners[1..].reverse() }
@@ -44,15 +44,25 @@ pub fn Frame.new(take corners: List<Point>) -> Frame {
   Frame { corners }
 }
 
+// Side i runs from corner i to this one.
+pub fn Frame.side_end(self, side: Size) -> Point { corner_after(@corners, side) }
+
+// This is the claims' own `side_end`, so that a slip in the code can't change them too.
+pub spec fn Frame.far_corner(self, side: Int) -> Point {
+  require 0 <= side < @corners.size
+
+  @corners[(side + 1) % @corners.size]
+}
+
 pub spec fn Frame.side_heading(self, side: Int) -> Heading {
   require 0 <= side < @corners.size
 
-  geometry.heading_between(@corners[side], @corners[(side + 1) % @corners.size])
+  geometry.heading_between(@corners[side], @far_corner(side))
 }
 
 // The last corner is a neighbor of the first, unless it's the only one.
 fn has_repeated_corner(corners: [Point]) -> Bool {
-  corners.size > 1 and any i, corner in corners { corner == corners[(i + 1) % corners.size] }
+  corners.size > 1 and any i, corner in corners { corner == corner_after(corners, i) }
 }
 
 fn is_in_reach(coordinate: F64) -> Bool { coordinate.abs() <= geometry.longest_length }
@@ -70,7 +80,7 @@ fn turns_left(previous: Point, corner: Point, next: Point) -> Bool {
 fn is_convex(corners: [Point]) -> Bool {
   for i, from in corners {
     next = (i + 1) % corners.size
-    if not turns_left(from, corners[next], corners[(i + 2) % corners.size]) { return false }
+    if not turns_left(from, corners[next], corner_after(corners, next)) { return false }
 
     side = corners[next] - from
     for j, other in corners {

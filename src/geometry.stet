@@ -32,6 +32,11 @@ pub fn direction(along: Heading) -> Point {
   point(radians.cos(), radians.sin())
 }
 
+// Returns a polygon's next corner, which after the last is the first.
+pub fn corner_after(corners: [Point], corner: Size) -> Point {
+  corners[(corner + 1) % corners.size]
+}
+
 // Returns the area of a polygon, which is negative if its corners run clockwise.
 pub fn signed_area(corners: [Point]) -> F64 {
   var doubled = 0.0

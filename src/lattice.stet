@@ -127,7 +127,7 @@ spec fn is_frame_side(side: Side, end: Point, window: Frame) -> Bool {
   side.face.member is :frame(i)
     and i < corners.size
     and identical(side.start, corners[i])
-    and identical(end, corners[(i + 1) % corners.size])
+    and identical(end, window.far_corner(i))
 }
 
 spec fn has_long_edges(bar: Bar, gap: F64) -> Bool {
@@ -169,7 +169,7 @@ spec fn clears_piece_ends(slot: Housing, window: Frame, bars: [Bar], gap: F64) -
   match slot.mouth.on.member {
     :frame(i) => i < corners.size
       and corners[i].dot(along) + gap / 2.0 <= span.low
-      and span.high + gap / 2.0 <= corners[(i + 1) % corners.size].dot(along)
+      and span.high + gap / 2.0 <= window.far_corner(i).dot(along)
     :bar(i) => i < bars.size
       and bars[i].body().low + gap / 2.0 <= span.low
       and span.high + gap / 2.0 <= bars[i].body().high
@@ -363,13 +363,9 @@ fn Lattice.can_house(self, bar: Bar, way: Way, depth: Length) -> Bool {
 
 // Returns the stretch between a side's corners, or between where a bar enters its two supports.
 fn Lattice.room_for_housings(self, face: Face) -> Span {
-  corners = @window.corners
   along = face.forward(@window)
   match face.member {
-    :frame(i) => Span {
-      low: corners[i].dot(along),
-      high: corners[(i + 1) % corners.size].dot(along),
-    }
+    :frame(i) => Span { low: @window.corners[i].dot(along), high: @window.side_end(i).dot(along) }
     :bar(i) => @bars[i].body()
   }
 }

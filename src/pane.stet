@@ -41,7 +41,7 @@ pub fn Pane.inside(window: Frame) -> Pane {
   corners = window.corners
   Pane {
     sides: List.filled_by(corners.size, i => {
-      heading = geometry.heading_between(corners[i], corners[(i + 1) % corners.size])
+      heading = geometry.heading_between(corners[i], window.side_end(i))
       Side { start: corners[i], face: Face { member: :frame(i), hand: :left, heading } }
     }),
   }
@@ -199,7 +199,7 @@ fn Pane.part(self, first: Size, start: Point, last: Size, edge: Side) -> Pane {
 // rounded, and may point either way, so this goes by its corners.
 pub fn Face.forward(self, window: Frame) -> Point {
   :frame(i) = @member else return geometry.direction(@heading)
-  (window.corners[(i + 1) % window.corners.size] - window.corners[i]).normalize_or_zero()
+  (window.side_end(i) - window.corners[i]).normalize_or_zero()
 }
 
 pub fn End.middle(self) -> Point { @left.mix(@right, 0.5) }
