@@ -16,7 +16,8 @@ pub fn Housing.new(bar: Bar, way: Way, depth: Length) -> Housing {
   Housing { mouth, wall: outward * (depth / sine) }
 }
 
-// Returns the stretch of its piece that the whole housing takes up, from mouth to floor.
+// Returns the stretch of its piece that the whole housing takes up, from mouth to floor. It's
+// measured along `Face.forward`, unlike the mouth's own span.
 pub fn Housing.span(self, window: Frame) -> Span {
   // Both corners of the mouth and both of the floor are within it, unless it isn't a number.
   claim if result.low <= result.high {

@@ -2,6 +2,7 @@
 import ./frame { Frame }
 import ./geometry { Degrees, Length, Point }
 import ./housing { Housing }
+import ./occupancy { Occupancy }
 import ./pane { Bar, Cut, Division, End, Face, Member, Pane, Side, Span, Way }
 
 pub const max_sides = 5
@@ -19,8 +20,8 @@ pub type Lattice {
   pub readonly joinery: Joinery,
   pub readonly bars: List<Bar> = [],  // These are in the order that they were laid.
   pub readonly panes: List<Pane>,
-  pub readonly bars_ending_on: Map<Member, List<Size>> = Map(),
-  housings_in: Map<Member, List<Span>> = Map(),  // A long member may have thousands.
+  joints: Occupancy = Occupancy(),    // each `End.span`
+  housings: Occupancy = Occupancy(),  // each `Housing.span`
 }
   claim @panes.size == @bars.size + 1
   claim every opening in @panes { opening.sides.size >= 3 }
@@ -43,11 +44,12 @@ pub type Lattice {
   // Nor does a joint crowd a corner of a pane. Only a side that's the frame's, whole, may be short.
   claim every opening in @panes { has_roomy_sides(opening, @window, @joinery.gap) }
   claim every bar in @bars { has_long_edges(bar, @joinery.gap) }
-  // The search for crowding relies on each end's span, and on the lists of bars by member.
+  // The search for crowding relies on each end's span, and on `joints` having just those.
   claim every bar in @bars { bar.start.has_true_span() and bar.end.has_true_span() }
-  claim every i, bar in @bars {
-    is_listed(@bars_ending_on, bar.start, i) and is_listed(@bars_ending_on, bar.end, i)
+  claim every bar in @bars {
+    has_joint(@joints, bar.start) and has_joint(@joints, bar.end)
   }
+  claim has_only_joints_of(@joints, @bars)
   // Every housing has half the gap of sound wood on each side, up to the next or the piece's end.
   claim if @joinery.housing is some(depth) {
     every later in 0..@bars.size {
@@ -62,11 +64,11 @@ pub type Lattice {
         and clears_piece_ends(Housing(bar, :end, depth), @window, @bars, @joinery.gap)
     }
   }
-  // The search for sound wood relies on the lists of housings by member.
+  // The search for sound wood relies on `housings` having them all.
   claim if @joinery.housing is some(depth) {
     every bar in @bars {
-      has_housing(@housings_in, Housing(bar, :start, depth), @window)
-        and has_housing(@housings_in, Housing(bar, :end, depth), @window)
+      has_housing(@housings, Housing(bar, :start, depth), @window)
+        and has_housing(@housings, Housing(bar, :end, depth), @window)
     }
   }
 
@@ -135,8 +137,22 @@ spec fn has_long_edges(bar: Bar, gap: F64) -> Bool {
     and (bar.start.right - bar.end.right).length() >= gap
 }
 
-spec fn is_listed(bars_ending_on: Map<Member, List<Size>>, end: End, bar: Int) -> Bool {
-  bars_ending_on.get(end.on.member) is some(listed) and any i in listed { i == bar }
+spec fn has_joint(joints: Occupancy, end: End) -> Bool { joints.has(end.on.member, end.span) }
+
+spec fn has_only_joints_of(joints: Occupancy, bars: [Bar]) -> Bool {
+  every member: Member {
+    every span: Span {
+      if joints.has(member, span) {
+        any bar in bars {
+          is_joint_at(bar.start, member, span) or is_joint_at(bar.end, member, span)
+        }
+      }
+    }
+  }
+}
+
+spec fn is_joint_at(end: End, member: Member, span: Span) -> Bool {
+  end.on.member == member and identical(end.span, span)
 }
 
 spec fn keep_housings_apart(a: Bar, b: Bar, depth: Length, window: Frame, gap: F64) -> Bool {
@@ -176,9 +192,8 @@ spec fn clears_piece_ends(slot: Housing, window: Frame, bars: [Bar], gap: F64) -
   }
 }
 
-spec fn has_housing(housings_in: Map<Member, List<Span>>, slot: Housing, window: Frame) -> Bool {
-  housings_in.get(slot.mouth.on.member) is some(listed)
-    and any span in listed { identical(span, slot.span(window)) }
+spec fn has_housing(housings: Occupancy, slot: Housing, window: Frame) -> Bool {
+  housings.has(slot.mouth.on.member, slot.span(window))
 }
 
 pub fn Lattice.new(window: Frame, joinery: Joinery) -> Lattice {
@@ -241,14 +256,18 @@ pub fn Lattice.consider(self, at: Size, cut: Cut) -> Division {
     fail Rejection.too_sharp
   }
 
-  if crowds_a_corner(left, @joinery.gap) or crowds_a_corner(right, @joinery.gap) {
+  gap = @joinery.gap
+  if not (has_room_at_corners(left, gap)
+      and has_room_at_corners(right, gap)
+      and @has_room_for_joint(bar.start)
+      and @has_room_for_joint(bar.end)
+      and has_room_between_ends(bar, gap)) {
     fail Rejection.crowded
   }
 
-  if @crowds_a_joint(bar.start) or @crowds_a_joint(bar.end) { fail Rejection.crowded }
-  if @crowds_an_end_cut(bar) { fail Rejection.crowded }
   if @joinery.housing is some(depth)
-      and not (@can_house(bar, :start, depth) and @can_house(bar, :end, depth)) {
+      and not (@has_room_for_housing(Housing(bar, :start, depth))
+        and @has_room_for_housing(Housing(bar, :end, depth))) {
     fail Rejection.no_room_for_housing
   }
 
@@ -276,15 +295,15 @@ pub fn Lattice.add_bar(edit self, at: Size, cut: Cut) {
   }
 
   Division { bar, left, right } = @consider(at, cut)
-  @bars_ending_on.get_or_insert(bar.start.on.member, []).push(@bars.size)
-  @bars_ending_on.get_or_insert(bar.end.on.member, []).push(@bars.size)
+  @joints.add(bar.start.on.member, bar.start.span)
+  @joints.add(bar.end.on.member, bar.end.span)
   if @joinery.housing is some(depth) {
     (start, end) = (Housing(bar, :start, depth), Housing(bar, :end, depth))
-    @housings_in.get_or_insert(bar.start.on.member, []).push(start.span(@window))
-    @housings_in.get_or_insert(bar.end.on.member, []).push(end.span(@window))
-    prove has_housing(@housings_in, start, @window) and has_housing(@housings_in, end, @window)
+    @housings.add(bar.start.on.member, start.span(@window))
+    @housings.add(bar.end.on.member, end.span(@window))
+    prove has_housing(@housings, start, @window) and has_housing(@housings, end, @window)
     prove every slot: Housing {
-      if has_housing(old @housings_in, slot, @window) { has_housing(@housings_in, slot, @window) }
+      if has_housing(old @housings, slot, @window) { has_housing(@housings, slot, @window) }
     }
   }
 
@@ -305,71 +324,51 @@ fn has_few_sides(part: Pane, whole: Pane) -> Bool {
 }
 
 // Every corner of a pane is a joint, so none of the three sides that a cut makes may be short.
-fn crowds_a_corner(part: Pane, gap: F64) -> Bool {
+fn has_room_at_corners(part: Pane, gap: F64) -> Bool {
   last = part.sides.size - 1
-  not [last - 1, last, 0].all(side => part.side_length(side) >= gap)
+  [last - 1, last, 0].all(side => part.side_length(side) >= gap)
 }
 
-// This finds the joints on the member's other face, which aren't corners of the pane.
-fn Lattice.crowds_a_joint(self, end: End) -> Bool {
+fn has_room_between_ends(bar: Bar, gap: F64) -> Bool {
+  body = bar.body()
+  body.low + gap <= body.high
+}
+
+// A joint also keeps the gap from what isn't a corner of its pane: the joints on the member's other
+// face, and the slanted cuts that end a bar, which reach further in than its longer face's corners.
+fn Lattice.has_room_for_joint(self, end: End) -> Bool {
   proved require end.has_true_span()
 
-  claim result == not every bar in @bars {
-    leave_gap(bar.start, end, @joinery.gap) and leave_gap(bar.end, end, @joinery.gap)
-  }
+  claim result
+    == (is_well_within_body(end, @bars, @joinery.gap) and every bar in @bars {
+      leave_gap(bar.start, end, @joinery.gap) and leave_gap(bar.end, end, @joinery.gap)
+    })
 
-  neighbors = @bars_ending_on.get(end.on.member) else return false
-  neighbors.any(i => {
-    not (are_clear(@bars[i].start, end, @joinery.gap)
-      and are_clear(@bars[i].end, end, @joinery.gap))
-  })
-}
-
-// A slanted cut reaches further into a bar than the corner that it leaves on the longer face.
-fn Lattice.crowds_an_end_cut(self, bar: Bar) -> Bool {
   gap = @joinery.gap
-  body = bar.body()
-  if not body.low + gap <= body.high { return true }
-
-  not [bar.start, bar.end].all(end => {
-    :bar(i) = end.on.member else return true
-    support = @bars[i].body()
-    support.low + gap <= end.span.low and end.span.high + gap <= support.high
-  })
+  @joints.has_room(end.on.member, end.span, gap)
+    and if end.on.member is :bar(i) { end.span.is_within(@bars[i].body(), gap) } else { true }
 }
 
 // Housings lean, so inside the wood they can come closer than their mouths do. Half the gap has to
 // be left on each side of the whole housing.
-fn Lattice.can_house(self, bar: Bar, way: Way, depth: Length) -> Bool {
-  claim if result {
-    clears_piece_ends(Housing(bar, way, depth), @window, @bars, @joinery.gap)
-  }
-
-  claim if result and identical(@joinery.housing, some(depth)) {
+fn Lattice.has_room_for_housing(self, slot: Housing) -> Bool {
+  claim if result { clears_piece_ends(slot, @window, @bars, @joinery.gap) }
+  claim if result and @joinery.housing is some(depth) {
     every earlier in @bars {
-      clears_housings_of(earlier, Housing(bar, way, depth), depth, @window, @joinery.gap)
+      clears_housings_of(earlier, slot, depth, @window, @joinery.gap)
     }
   }
 
-  sound = @joinery.gap / 2.0
-  on = bar.end_at(way).on
-  span = Housing(bar, way, depth).span(@window)
-  room = @room_for_housings(on)
-  if not (room.low + sound <= span.low and span.high + sound <= room.high) { return false }
-
-  neighbors = @housings_in.get(on.member) else return true
-  neighbors.all(other => other.high + sound <= span.low or span.high + sound <= other.low)
+  (on, span, sound) = (slot.mouth.on, slot.span(@window), @joinery.gap / 2.0)
+  @housings.has_room(on.member, span, sound) and span.is_within(@stretch_for_housings(on), sound)
 }
 
 // Returns the stretch between a side's corners, or between where a bar enters its two supports.
-fn Lattice.room_for_housings(self, face: Face) -> Span {
+// Like a housing's span, it runs along `Face.forward`.
+fn Lattice.stretch_for_housings(self, face: Face) -> Span {
   along = face.forward(@window)
   match face.member {
     :frame(i) => Span { low: @window.corners[i].dot(along), high: @window.side_end(i).dot(along) }
     :bar(i) => @bars[i].body()
   }
-}
-
-fn are_clear(a: End, b: End, gap: F64) -> Bool {
-  a.on.member != b.on.member or a.span.high + gap <= b.span.low or b.span.high + gap <= a.span.low
 }

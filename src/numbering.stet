@@ -72,6 +72,7 @@ pub fn Numbering.longest_first(work: Lattice, lengths: [ListedLength]) -> Number
   }
 
   count = work.bars.size
+  resting_on = bars_resting_on(work)
   var order = List<Size>(), places: List<Size> = List.filled(count, 0)
   var is_listed = List.filled(count, false), queue = Heap<Size>()
   enqueue(edit queue, List.filled_by(count, i => i), lengths)
@@ -107,9 +108,7 @@ pub fn Numbering.longest_first(work: Lattice, lengths: [ListedLength]) -> Number
     is_listed[next] = true
     places[next] = order.size
     order.push(next)
-    if work.bars_ending_on.get(:bar(next)) is some(resting) {
-      enqueue(edit queue, resting, lengths)
-    }
+    enqueue(edit queue, resting_on[next], lengths)
   }
 
   proof none_is_left_waiting(work, is_listed, count)
@@ -117,6 +116,23 @@ pub fn Numbering.longest_first(work: Lattice, lengths: [ListedLength]) -> Number
   numbers.late_long_bars = numbers.longer_than_earlier(lengths)
   proof none_has_to_wait(numbers, work, lengths, count)
   numbers
+}
+
+// Returns, for each bar, the bars that end on it.
+fn bars_resting_on(work: Lattice) -> List<List<Size>> {
+  claim result.size == work.bars.size
+  claim every i, bar in work.bars {
+    (if bar.start.on.member is :bar(support) { result[support].has(i) })
+      and (if bar.end.on.member is :bar(support) { result[support].has(i) })
+  }
+
+  var resting_on = List.filled(work.bars.size, List<Size>())
+  for i, bar in work.bars {
+    if bar.start.on.member is :bar(support) { resting_on[support].push(i) }
+    if bar.end.on.member is :bar(support) { resting_on[support].push(i) }
+  }
+
+  resting_on
 }
 
 // Returns the bars that are longer than one that's listed before them.

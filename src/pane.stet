@@ -24,9 +24,13 @@ pub data Pane { sides: List<Side> }
 pub data Cut { through: Point, heading: Heading }
 
 // A stretch of a member, measured along its length, so that joints on its two faces compare.
+// Only compare spans that were measured in the same direction. `End.span` runs along the member's
+// heading, and `Housing.span` along `Face.forward`. Those agree on a bar, but on a side of the
+// frame they may be opposite.
 pub data Span { low: F64, high: F64 }
 
-// Where a bar meets a face. `left` and `right` are the ends of the bar's two edges.
+// Where a bar meets a face. `left` and `right` are the ends of the bar's two edges, and `span` is
+// the stretch between them, along the face's heading.
 pub data End { on: Face, left: Point, right: Point, span: Span }
 
 // A bar starts at its lower end, or at its left end if it's level.
@@ -200,6 +204,14 @@ fn Pane.part(self, first: Size, start: Point, last: Size, edge: Side) -> Pane {
 pub fn Face.forward(self, window: Frame) -> Point {
   :frame(i) = @member else return geometry.direction(@heading)
   (window.side_end(i) - window.corners[i]).normalize_or_zero()
+}
+
+pub fn Span.is_clear_of(self, other: Span, clearance: F64) -> Bool {
+  other.high + clearance <= @low or @high + clearance <= other.low
+}
+
+pub fn Span.is_within(self, outer: Span, clearance: F64) -> Bool {
+  outer.low + clearance <= @low and @high + clearance <= outer.high
 }
 
 pub fn End.middle(self) -> Point { @left.mix(@right, 0.5) }
