@@ -1,30 +1,19 @@
 import random
 import ./cracking
+import ./drawing_reader { Label, Track, between, polygons, read_labels, tracks }
 import ./frame
 import ./lattice { Joinery }
 import ./measuring
 import ./pane { Cut }
 
-const joinery = Joinery { bar_width: 10.0, sharpest: 30, gap: 20.0 }
+// This is what the command uses by default.
+const usual = Joinery { bar_width: 10.0, sharpest: 35, gap: 20.0 }
+
+// This gives bars with longer tips to draw.
+const sharp = Joinery { ..usual, sharpest: 30 }
 
 fn draw_as_laid(work: Lattice, has_labels: Bool) -> Html {
   draw(work, Numbering.as_laid(work), has_labels)
-}
-
-fn between(text: Str, opening: Str, closing: Str) -> Text {
-  rest = text.cut_text(opening).1 else panic("the drawing lacks a part")
-  rest.cut_text(closing).0
-}
-
-fn read_point(word: Str) -> Point {
-  numbers = word.split(',').filter_map(part => part.to_float())
-  point(numbers[0], numbers[1])
-}
-
-fn polygons(svg: Str, group: Str) -> List<List<Point>> {
-  between(svg, "<g id=\"{group}\"", "</g>").lines()[1..].map(line => {
-    between(line.replace("\"", "'"), "points='", "'").words().map(word => read_point(word))
-  })
 }
 
 fn without_underlines(svg: Str) -> Text {
@@ -32,7 +21,7 @@ fn without_underlines(svg: Str) -> Text {
 }
 
 test "the drawing is the design at full size, the right way up" (seed: u64) {
-  work = cracking.design(frame.parse("-100,50 500,50 400,450 0,350"), joinery, 130.0, seed)
+  work = cracking.design(frame.parse("-100,50 500,50 400,450 0,350"), sharp, 130.0, seed)
   svg = draw_as_laid(work, has_labels: true).text()
   expect svg.contains(`width="720mm" height="520mm" viewBox="0 0 720 520"`)
 
@@ -49,7 +38,7 @@ test "the drawing is the design at full size, the right way up" (seed: u64) {
 }
 
 test "each piece has its name in its middle, and a dot at its start" {
-  var work = Lattice(frame.parse("400x300"), joinery)
+  var work = Lattice(frame.parse("400x300"), usual)
   work.add_bar(0, Cut { through: point(150, 0), heading: 90 })
   svg = draw_as_laid(work, has_labels: true).text()
   expect svg.count("<text") == 5
@@ -67,34 +56,24 @@ test "each piece has its name in its middle, and a dot at its start" {
 }
 
 test "every name in the list is on its own piece, with the dot toward its start" (seed: u64) {
-  work = cracking.design(frame.parse("-100,50 500,50 400,450 0,350"), joinery, 130.0, seed)
+  work = cracking.design(frame.parse("-100,50 500,50 400,450 0,350"), sharp, 130.0, seed)
   svg = draw_as_laid(work, has_labels: true).text()
-  outline = polygons(svg, "frame")[0]
-  var pieces = List<(Text, Point, Point)>()
-  for i, from in outline {
-    pieces.push(("F{i + 1}", from, outline[(i + 1) % outline.size]))
-  }
-
-  for i, bar in polygons(svg, "bars") {
-    pieces.push(("{i + 1}", bar[0].mix(bar[1], 0.5), bar[2].mix(bar[3], 0.5)))
-  }
-
-  lines = between(without_underlines(svg), "<g id=\"labels\"", "</g>").lines()[1..]
-  expect lines.size == 2 * pieces.size
-  for i, (name, from, to) in pieces {
-    dot = read_point(between(lines[2 * i], "translate(", ")"))
-    middle = read_point(between(lines[2 * i + 1], "translate(", ")"))
-    expect between(lines[2 * i + 1], ">", "<") == name
-    expect (dot - from).length() < (dot - to).length()
+  (labels, pieces) = (read_labels(svg), tracks(svg, work.joinery.bar_width))
+  sides = work.window.corners.size
+  expect labels.size == pieces.size
+  for i, found in labels {
+    Track { from, to, .. } = pieces[i]
+    expect found.name == if i < sides { "F{i + 1}" } else { "{i - sides + 1}" }
+    expect (found.dot - from).length() < (found.dot - to).length()
 
     // A side's name is in the middle of the frame's wood, which is 25 mm wide.
-    offset = if i < outline.size { 12.5 } else { 0.0 }
-    expect (middle - from.mix(to, 0.5)).length().is_near(offset, 0.002)
+    offset = if i < sides { 12.5 } else { 0.0 }
+    expect (found.middle - from.mix(to, 0.5)).length().is_near(offset, 0.002)
   }
 }
 
 test "the frame shows two and a half bars wide" {
-  svg = draw_as_laid(Lattice(frame.parse("400x300"), joinery), has_labels: false).text()
+  svg = draw_as_laid(Lattice(frame.parse("400x300"), usual), has_labels: false).text()
 
   // The stroke straddles the opening's edge, and the panes are painted over its inner half.
   expect between(svg, "<g id=\"frame\"", ">").contains(`stroke-width="50"`)
@@ -102,7 +81,7 @@ test "the frame shows two and a half bars wide" {
 }
 
 test "a housed bar is drawn as it's cut, over the pieces that it enters and under the labels" {
-  var work = Lattice(frame.parse("400x300"), Joinery { ..joinery, housing: 3.0 })
+  var work = Lattice(frame.parse("400x300"), Joinery { ..usual, housing: 3.0 })
   work.add_bar(0, Cut { through: point(150, 0), heading: 90 })
   work.add_bar(1, Cut { through: point(155, 100), heading: 0 })
   svg = draw_as_laid(work, has_labels: true).text()
@@ -116,7 +95,7 @@ test "a housed bar is drawn as it's cut, over the pieces that it enters and unde
 
 fn drawn_with(depth: F64?, seed: u64) -> Text {
   window = frame.parse("-100,50 500,50 400,450 0,350")
-  work = cracking.design(window, Joinery { ..joinery, sharpest: 35, housing: depth }, 130.0, seed)
+  work = cracking.design(window, Joinery { ..usual, housing: depth }, 130.0, seed)
   svg = draw_as_laid(work, has_labels: true)
   svg.text()
 }
@@ -129,7 +108,7 @@ test "housings change nothing in the drawing but the bars" (seed: u64) {
 }
 
 test "new numbers change nothing in the drawing but the bars' labels" (seed: u64) {
-  work = cracking.design(frame.parse("600x900"), Joinery { ..joinery, housing: 3.0 }, 130.0, seed)
+  work = cracking.design(frame.parse("600x900"), Joinery { ..sharp, housing: 3.0 }, 130.0, seed)
   numbers = Numbering.longest_first(work, measuring.listed_lengths(work))
   var expected: Text = draw_as_laid(work, has_labels: true).text()
 
@@ -143,59 +122,8 @@ test "new numbers change nothing in the drawing but the bars' labels" (seed: u64
   expect draw(work, numbers, has_labels: false).text() == draw_as_laid(work, false).text()
 }
 
-// A piece's marks, as they're read from the drawing. `underline` has that line's corners, if any.
-data Label {
-  dot: Point,
-  radius: F64,
-  name: Text,
-  middle: Point,
-  turn: Point,
-  size: F64,
-  baseline: F64,
-  underline: List<Point>,
-}
-
-fn attribute(element: Str, name: Str) -> F64 {
-  between(element, " {name}=\"", "\"").to_float() else panic("a number was expected")
-}
-
-fn read_origin(element: Str) -> Point { read_point(between(element, "translate(", ")")) }
-
-// Returns the unit vector along the element's own x axis.
-fn read_turn(element: Str) -> Point {
-  degrees = between(element, "rotate(", ")").to_float() else panic("an angle was expected")
-  point(degrees.to_radians().cos(), degrees.to_radians().sin())
-}
-
-fn line_corners(line: Str) -> List<Point> {
-  half = point(0, attribute(line, "stroke-width") / 2.0)
-  from = point(attribute(line, "x1"), attribute(line, "y1"))
-  to = point(attribute(line, "x2"), attribute(line, "y2"))
-  [from - half, to - half, to + half, from + half].map(
-    corner => read_origin(line) + corner.rotate(read_turn(line))
-  )
-}
-
-fn read_labels(svg: Str) -> List<Label> {
-  between(svg, "<g id=\"labels\"", "</g>").split_text("<circle").list()[1..].map(marks => {
-    elements = marks.lines()
-    text = elements[1]
-    Label {
-      dot: read_origin(elements[0]),
-      radius: attribute(elements[0], "r"),
-      name: between(text, ">", "<"),
-      middle: read_origin(text),
-      turn: read_turn(text),
-      size: attribute(text, "font-size"),
-      baseline: attribute(text, "y"),
-      underline: elements[2..].flat_map(line => line_corners(line)),
-    }
-  })
-}
-
-// Designs a window as the command does by default.
 fn usual_design(shape: Str, seed: u64) -> Lattice {
-  cracking.design(frame.parse(shape), Joinery { ..joinery, sharpest: 35 }, 130.0, seed)
+  cracking.design(frame.parse(shape), usual, 130.0, seed)
 }
 
 test "6 and 9 are underlined, like each number that reads as a number upside down" {
@@ -216,12 +144,18 @@ fn Label.locate(self, p: Point) -> Point { point(@turn.dot(p - @middle), @turn.c
 
 fn Label.half_width(self) -> F64 { F64(@name.size) * digit_width * @size / 2.0 }
 
-type Tenths = Int where 1 <= it <= 300
+type LengthInTenths = Int where 1 <= it <= 300
 type Sharpest = Int where 1 <= it <= 90
 
 // A frame with one corner cut off, and bars laid at random. The search would avoid the stubby and
 // wedge-shaped bars that this gives, but may have to use them. Lengths are in tenths of a mm.
-data Scatter { bar_width: Tenths, gap: Tenths, chamfer: Tenths, sharpest: Sharpest, seed: u64 }
+data Scatter {
+  bar_width: LengthInTenths,
+  gap: LengthInTenths,
+  chamfer: LengthInTenths,
+  sharpest: Sharpest,
+  seed: u64,
+}
 
 fn Scatter.lay(self) -> Lattice {
   (bar_width, gap, chamfer) = (F64(@bar_width) / 10.0, F64(@gap) / 10.0, F64(@chamfer) / 10.0)
@@ -315,28 +249,9 @@ test "on a very short side of the frame, the dot is clear of the name" {
 }
 
 test "on a short bar, the dot is clear of a long number" {
-  crowded = Joinery { ..joinery, sharpest: 35, gap: 3.0 }
+  crowded = Joinery { ..usual, gap: 3.0 }
   work = cracking.design(frame.parse("600x900"), crowded, 50.0, 1)
   expect label_named("158", work).clearance() > 0.0
-}
-
-// The line that a piece's marks lie along, in the drawing, and their size if there's room.
-data Track { from: Point, to: Point, full_size: F64 }
-
-fn tracks(svg: Str, bar_width: F64) -> List<Track> {
-  outline = polygons(svg, "frame")[0]
-  sides = List.filled_by(outline.size, i => {
-    (from, to) = (outline[i], outline[(i + 1) % outline.size])
-    Track { from, to, full_size: 1.5 * bar_width }
-  })
-
-  sides + polygons(svg, "bars").map(bar => {
-    Track {
-      from: bar[0].mix(bar[1], 0.5),
-      to: bar[2].mix(bar[3], 0.5),
-      full_size: 0.95 * bar_width,
-    }
-  })
 }
 
 // The bar has its full width for this far on each side of its middle.

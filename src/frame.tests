@@ -54,16 +54,16 @@ test "either coordinate may be out of reach" {
 }
 
 // These are in tenths of a millimetre, which Ints hold exactly and floats don't.
-type Tenths = (Int, Int)
+type ExactPoint = (Int, Int)
 type Origin = Int where -9_000_000 <= it <= 9_000_000
 type Step = Int where 1 <= it <= 9_999
 
-fn turn(a: Tenths, b: Tenths, c: Tenths) -> Int {
+fn turn(a: ExactPoint, b: ExactPoint, c: ExactPoint) -> Int {
   ((b.0 - a.0) * (c.1 - a.1) - (b.1 - a.1) * (c.0 - a.0)).sign()
 }
 
 // Corners are in convex order if every three of them turn the same way.
-fn turns(corners: [Tenths]) -> Set<Int> {
+fn turns(corners: [ExactPoint]) -> Set<Int> {
   var found = Set<Int>()
   for k, c in corners {
     for j, b in corners[..k] {
@@ -74,13 +74,13 @@ fn turns(corners: [Tenths]) -> Set<Int> {
   found
 }
 
-fn in_millimetres(corners: [Tenths]) -> List<Point> {
+fn in_millimetres(corners: [ExactPoint]) -> List<Point> {
   corners.map(((x, y)) => point(F64(x) / 10.0, F64(y) / 10.0))
 }
 
 fn written(points: [Point]) -> Text { points.map(p => "{p.x},{p.y}").join(" ") }
 
-fn without_closing_corner(corners: [Tenths]) -> List<Tenths> {
+fn without_closing_corner(corners: [ExactPoint]) -> List<ExactPoint> {
   last = corners.size - 1
   if corners[last] == corners[0] { corners[..last] } else { corners }
 }
@@ -93,7 +93,7 @@ test "corners are accepted just when exact arithmetic finds them convex" (
   var rng = random.new(seed)
   for _ in 0..100 {
     // On a small grid, corners often repeat or fall in a line.
-    corners: List<Tenths> = List.filled_by(rng.between(3, 6), _ => {
+    corners: List<ExactPoint> = List.filled_by(rng.between(3, 6), _ => {
       (origin.0 + step.0 * rng.below(4), origin.1 + step.1 * rng.below(4))
     })
 
@@ -112,7 +112,7 @@ test "corners are accepted just when exact arithmetic finds them convex" (
 type Spot = Int where 0 <= it <= 5
 type Outline = List<Spot> where 1 <= it.size <= 7
 
-const spots: List<Tenths> = [
+const spots: List<ExactPoint> = [
   (0, 0),
   (6000, 0),
   (6000, 9000),

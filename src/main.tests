@@ -1,5 +1,6 @@
 // These tests run the real main on a simulated machine.
 import server/scenarios { CommandResult, read_file, run_command }
+import ./drawing_reader
 import ./expected_output
 import ./list_reader { BarRow }
 
@@ -318,7 +319,7 @@ test "a bar that's longer than one it ends on is still listed after it" with sce
 
 fn saved_labels() -> Text {
   svg = read_file("a.svg") else panic("a drawing was expected")
-  svg.lines().filter_map(line => line.strip_suffix("</text>")?.cut('>').1).join(" ")
+  drawing_reader.read_labels(svg).map(label => label.name).join(" ")
 }
 
 test "longest first, the drawing's labels have the list's numbers" with scenarios {
