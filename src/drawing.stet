@@ -28,7 +28,7 @@ pub fn draw(work: Lattice, numbers: Numbering, has_labels: Bool) -> Html {
   }
 
   border = margin * unit
-  sheet = Sheet { origin: point(low.x - border, high.y + border), bar_width: unit }
+  sheet = Sheet { origin: point(low.x - border, high.y + border) }
   (width, height) = (number(high.x - low.x + 2.0 * border), number(high.y - low.y + 2.0 * border))
 
   var panes = List<Html>(), bars = List<Html>()

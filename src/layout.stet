@@ -5,7 +5,7 @@ import ./geometry { Point }
 pub const frame_width = 2.5
 
 // The picture's top left corner, in the frame's coordinates. In SVG, y runs down.
-pub data Sheet { origin: Point, bar_width: F64 }
+pub data Sheet { origin: Point }
 
 pub fn Sheet.place(self, p: Point) -> Text { "{number(p.x - @origin.x)},{number(@origin.y - p.y)}" }
 
