@@ -10,7 +10,8 @@ import ./pane { Cut, Division, Pane }
 const candidates_compared = 24
 const proposals_per_pane = 2_000
 
-// No cut that could be declined leaves one part with more than three times the other's area.
+// No cut may leave one part with more than three times the other's area, unless the pane has more
+// than five sides. Such a pane can't be left whole, so it takes a lopsided cut if it has to.
 const max_area_ratio = 3.0
 
 // A bar that's within this many degrees of square to a side, or parallel to it, looks planned.
@@ -50,7 +51,7 @@ pub fn design(window: Frame, joinery: Joinery, pane_size: Length, seed: u64) -> 
 
   // A pane of three to five sides is only divided if it's too large by more than rounding could be.
   claim before Lattice.add_bar(work, at, _) {
-    work.panes[at].sides.size > 5 or work.panes[at].area() > pane_size * pane_size * 1.000001
+    work.panes[at].sides.size > 5 or is_larger_than_asked(work.panes[at], pane_size)
   }
 
   // A pane with too many sides may doom the attempt, so no work goes into others while one is left.
@@ -77,7 +78,7 @@ pub fn design(window: Frame, joinery: Joinery, pane_size: Length, seed: u64) -> 
 }
 
 pub fn count_too_large(work: Lattice, pane_size: Length) -> Int {
-  claim result == work.panes.count(opening => opening.area() > pane_size * pane_size * 1.000001)
+  claim result == work.panes.count(opening => is_larger_than_asked(opening, pane_size))
 
   work.panes.count(opening => is_too_large(opening, pane_size))
 }
@@ -250,6 +251,12 @@ fn regularity(whole: Pane, division: Division) -> F64 {
   }
 
   1.0 - nearest / regular_within
+}
+
+// This is what the claims mean by too large: over the area asked for by more than a millionth. It's
+// kept apart from `max_area` and `area_tolerance`, so that a slip in those can't change the claims.
+pub spec fn is_larger_than_asked(opening: Pane, pane_size: F64) -> Bool {
+  opening.area() > pane_size * pane_size * 1.000001
 }
 
 // Neither part has over three times the other's area, unless the pane had too many sides to leave.

@@ -98,14 +98,14 @@ fn main() -> u8 {
   // A run that succeeds has no pane that's larger than asked, unless it warns of that.
   claim if result == 0 and not warn_of_large_panes called {
     every cracking.design(_, _, pane_size, _) returned made {
-      every opening in made.panes { not opening.area() > pane_size * pane_size * 1.000001 }
+      every opening in made.panes { not cracking.is_larger_than_asked(opening, pane_size) }
     }
   }
 
   // And it only warns of panes that are too large by more than rounding could be.
   claim before warn_of_large_panes(count) {
     any cracking.design(_, _, pane_size, _) returned made {
-      0 < count == made.panes.count(opening => opening.area() > pane_size * pane_size * 1.000001)
+      0 < count == made.panes.count(opening => cracking.is_larger_than_asked(opening, pane_size))
     }
   }
 
