@@ -4,8 +4,8 @@ import ./geometry { point }
 import ./housing
 import ./labeling
 import ./lattice { Lattice }
-import ./numbering { Numbering }
 import ./layout { Sheet, frame_width, number }
+import ./numbering { Numbering }
 
 const paper = "#f7f2e7"
 const frame_wood = "#4a2615"

@@ -360,7 +360,7 @@ fn Lattice.has_room_for_housing(self, slot: Housing) -> Bool {
   }
 
   (on, span, sound) = (slot.mouth.on, slot.span(@window), @joinery.gap / 2.0)
-  @housings.has_room(on.member, span, sound) and span.is_within(@stretch_for_housings(on), sound)
+  span.is_within(@stretch_for_housings(on), sound) and @housings.has_room(on.member, span, sound)
 }
 
 // Returns the stretch between a side's corners, or between where a bar enters its two supports.
