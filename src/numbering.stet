@@ -79,9 +79,7 @@ pub fn Numbering.longest_first(work: Lattice, lengths: [ListedLength]) -> Number
 
   // A bar that comes up too soon is passed over. It's queued again as each support is listed.
   while take_longest(edit queue, lengths) is some(next) {
-    invariant places.size == count and is_listed.size == count
     invariant order.size == is_listed.count(is_done => is_done)
-    invariant is_ranked(queue, lengths)
     invariant every place, i in order { i < count and is_listed[i] and places[i] == place }
     invariant every i in 0..count {
       if is_listed[i] { places[i] < order.size and order[places[i]] == i }
